@@ -1,7 +1,7 @@
 """The telehealth clinic's old scheduling module.
 
-It invents days and plays a template through them. A template is a list of (kind, start) pairs in
-order of start, where kind is a position in Clinic.visit_types.
+It invents days, plays a template through them, and tries uniform gaps between slots. A template is
+a list of (kind, start) pairs in order of start, where kind is a position in Clinic.visit_types.
 
 The clinic and its templates are in minutes, and times of day count from midnight. Invented days
 and their totals are in whole seconds, so that sums are exact.
@@ -26,6 +26,12 @@ class Clinic(NamedTuple):
 
 
 class Totals(NamedTuple):
+    waiting: int
+    idle: int
+    overtime: int
+
+
+class Weights(NamedTuple):
     waiting: int
     idle: int
     overtime: int
@@ -115,3 +121,43 @@ def play(clinic, template, days):
             overtime += free_at - previous_end
 
     return Totals(waiting, idle, overtime)
+
+
+def space_uniformly(clinic, order, gap):
+    """Books the kinds in order from opening time, with the same gap after every slot.
+
+    A slot that would cross a break goes after it. Returns None if the day is too short.
+    """
+    template, earliest = [], 0
+    for kind in order:
+        length = clinic.visit_types[kind].slot_minutes
+        for session_start, session_end in clinic.sessions:
+            start = max(earliest, session_start)
+            if start + length <= session_end:
+                break
+        else:
+            return None
+        template.append((kind, start))
+        earliest = start + length + gap
+    return template
+
+
+def best_uniform_gap(clinic, order, step, weights, days):
+    """Tries each gap that's a multiple of step, and returns the cheapest and its template.
+
+    The smaller gap wins a tie. Raises ValueError if the order doesn't fit even with no gaps.
+    """
+    tried = {}
+    for gap in range(0, clinic.sessions[-1][1] - clinic.sessions[0][0], step):
+        template = space_uniformly(clinic, order, gap)
+        if template is None:
+            break
+        tried.setdefault(tuple(template), gap)
+    if not tried:
+        raise ValueError("the visits don't fit in this order")
+
+    def cost(template):
+        return sum(weight * total for weight, total in zip(weights, play(clinic, template, days)))
+
+    best = min(tried, key=cost)
+    return tried[best], list(best)

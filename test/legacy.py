@@ -10,7 +10,7 @@ import unittest
 sys.path.insert(0, str(pathlib.Path(__file__).resolve().parent.parent / "legacy"))
 
 import telehealth
-from telehealth import Clinic, Totals, VisitType
+from telehealth import Clinic, Totals, VisitType, Weights
 
 
 def visits(count, slot_minutes):
@@ -103,6 +103,44 @@ class InventedDays(unittest.TestCase):
         self.assertAlmostEqual(len(minutes) / len(lengths), 0.75, delta=0.01)
         self.assertAlmostEqual(statistics.fmean(minutes), 18, delta=0.2)
         self.assertAlmostEqual(statistics.pstdev(minutes), 9, delta=0.2)
+
+
+class UniformGaps(unittest.TestCase):
+    clinic = Clinic([(0, 60), (90, 150)], [visits(3, 20), visits(1, 10)])
+    order = [0, 0, 0, 1]
+
+    def best_gap(self, weights, lengths):
+        days = [[length * 60 for length in lengths]]
+        return telehealth.best_uniform_gap(self.clinic, self.order, 5, weights, days)
+
+    def test_a_slot_may_end_as_a_break_starts(self):
+        self.assertEqual(
+            telehealth.space_uniformly(self.clinic, self.order, 0),
+            [(0, 0), (0, 20), (0, 40), (1, 90)],
+        )
+
+    def test_a_slot_that_would_cross_a_break_goes_after_it(self):
+        self.assertEqual(
+            telehealth.space_uniformly(self.clinic, self.order, 5),
+            [(0, 0), (0, 25), (0, 90), (1, 115)],
+        )
+
+    def test_a_gap_can_be_too_wide_for_the_day(self):
+        self.assertIsNone(telehealth.space_uniformly(self.clinic, self.order, 25))
+
+    def test_the_smallest_gap_that_absorbs_long_visits_wins(self):
+        self.assertEqual(
+            self.best_gap(Weights(1, 0, 0), [30, 30, 30, 10]),
+            (10, [(0, 0), (0, 30), (0, 90), (1, 120)]),
+        )
+
+    def test_no_gap_wins_if_only_idle_time_counts(self):
+        self.assertEqual(self.best_gap(Weights(0, 1, 0), [20, 20, 20, 10])[0], 0)
+
+    def test_an_order_that_cant_fit_is_refused(self):
+        clinic = Clinic([(0, 30)], [visits(2, 20)])
+        with self.assertRaisesRegex(ValueError, "don't fit"):
+            telehealth.best_uniform_gap(clinic, [0, 0], 5, Weights(1, 1, 1), [])
 
 
 if __name__ == "__main__":
