@@ -1,0 +1,62 @@
+// A clinic's day: its hours, the visits that it wants, and what it minds most.
+
+import json { Json }
+
+pub const minutes_per_day = 24 * 60
+
+// A time of day, in minutes since midnight.
+pub type Minute = Int where 0 <= it <= minutes_per_day
+pub type Length = Int where 1 <= it <= minutes_per_day
+pub type Count = Int where 0 <= it <= minutes_per_day
+
+// A span includes its start and not its end.
+pub data Span { start: Minute, end: Minute } where start < end
+
+pub type Mean = F64 where 1.0 <= it <= 1440.0, "must be 1 to 1440"
+pub type Spread = F64 where 0.0 <= it <= 1440.0, "must be 0 to 1440"
+pub type Percent = F64 where 0.0 <= it <= 100.0, "must be 0 to 100"
+pub type Name = Text where not it.is_blank(), "can't be blank"
+
+pub data VisitType is Json {
+  name: Name,
+  count: Count,
+  slot_minutes: Length,
+  mean_minutes: Mean,
+  spread_minutes: Spread,  // the standard deviation
+  no_show_percent: Percent = 0.0,
+}
+
+// What a minute of each adds to a template's score.
+pub data Weights is Json { waiting: u32 = 1, idle: u32 = 1, overtime: u32 = 2 }
+
+pub data Clinic {
+  hours: Span,
+  breaks: List<Span>,  // in any order, and they may overlap
+  step: Length,        // slots start at multiples of this
+  visit_types: List<VisitType>,
+  weights: Weights,
+}
+
+// Returns the stretches of work between the breaks, in order.
+pub fn Clinic.sessions(self) -> List<Span> {
+  var sessions = List<Span>(), start = @hours.start
+  for pause in @breaks.sorted_by(pause => pause.start) {
+    if start < pause.start { sessions.push(Span { start, end: pause.start }) }
+    start = max(start, pause.end)
+  }
+
+  if start < @hours.end { sessions.push(Span { start, end: @hours.end }) }
+  sessions
+}
+
+pub fn Clinic.working_minutes(self) -> Int { @sessions().sum(span => span.end - span.start) }
+
+pub fn Clinic.booked_minutes(self) -> Int {
+  @visit_types.sum(visit => visit.count * visit.slot_minutes)
+}
+
+pub fn clock(minute: Minute) -> Text { "{(minute / 60).zero_pad(2)}:{(minute % 60).zero_pad(2)}" }
+
+pub Span is Shown {
+  fn text(self) -> Text { "{clock(@start)}-{clock(@end)}" }
+}

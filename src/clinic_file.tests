@@ -1,0 +1,60 @@
+const example: Str = embed "../examples/clinic.json"
+
+// Returns what's said of the example once a part of it is replaced.
+fn refusal(part: Str, replacement: Str) -> Text {
+  expect example.contains(part)
+  _ = parse(example.replace(part, replacement)) catch e { return e.message }
+  "accepted"
+}
+
+test "the example is read, with its defaults" {
+  clinic = parse(example)
+  expect clinic.hours == Span { start: 510, end: 1020 }
+  expect clinic.breaks == [Span { start: 630, end: 645 }, Span { start: 750, end: 795 }]
+  expect clinic.step == 5 and clinic.weights == Weights { waiting: 1, idle: 1, overtime: 2 }
+  expect clinic.visit_types.map(visit => visit.count) == [4, 10, 6]
+  expect clinic.visit_types.map(visit => visit.no_show_percent) == [10.0, 8.0, 0.0]
+}
+
+test "every time of day reads back" (minute: Minute) {
+  expect ClockTime.read(clock(minute)) == ClockTime { minute }
+}
+
+test "a time needs hours and minutes" {
+  expect ClockTime.read("8:30") == ClockTime { minute: 510 }
+  expect ClockTime.read(each("", "8", ":30", "8:3", "8:60", "24:01", "-1:00", "8:30:00")) is none
+}
+
+test "hours and breaks have to make sense" {
+  expect refusal("17:00", "08:30") == "the day has to end after it starts, but is 08:30-08:30"
+  expect refusal("13:15", "01:15") == "a break has to end after it starts, but is 12:30-01:15"
+  expect refusal("10:30", "08:00") == "the break 08:00-10:45 is outside the hours 08:30-17:00"
+  expect refusal("13:15", "17:05") == "the break 12:30-17:05 is outside the hours 08:30-17:00"
+  expect refusal("17:00", "5pm") == `"closes": must be a time from 00:00 to 24:00`
+}
+
+test "times and lengths have to be on the step" {
+  expect refusal("08:30", "08:32") == "08:32-17:00 doesn't fit step_minutes, which is 5"
+  expect refusal("10:45", "10:44") == "10:30-10:44 doesn't fit step_minutes, which is 5"
+  expect refusal(`"slot_minutes": 10`, `"slot_minutes": 12`)
+    == "a slot of 12 minutes doesn't fit step_minutes, which is 5"
+  expect refusal(`"08:30"`, `"08:32", "step_minutes": 1`) == "accepted"
+}
+
+test "the visits have to fit in the day" {
+  expect refusal(`"count": 4`, `"count": 8`) == "accepted"
+  expect refusal(`"count": 4`, `"count": 9`) == "the slots take 480 minutes, but the day has 450"
+  expect parse(`{"opens": "9:00", "closes": "10:00", "visit_types": []}`) fails InvalidClinic {
+    message: "there are no visits to book",
+  }
+}
+
+test "a mistake in a visit type is pointed out" {
+  expect refusal("Refill", "Follow-up") == `two visit types are named "Follow-up"`
+  expect refusal("Refill", " ") == `"visit_types[2].name": can't be blank`
+  expect refusal(`"count": 4`, `"count": -4`) == `"visit_types[0].count": must be 0 to 1440`
+  expect refusal(": 32", ": 0") == `"visit_types[0].mean_minutes": must be 1 to 1440`
+  expect refusal(": 32", `: "NaN"`).starts_with(`"visit_types[0].mean_minutes"`)
+  expect refusal("no_show_percent", "no_shows")
+    == `"visit_types[0]": line 9: the name at column 104 isn't allowed here`
+}
