@@ -1,0 +1,92 @@
+// A day's template. Python and the search both propose slots, but only `Template.of` makes a
+// Template from them, so neither has to be trusted.
+
+import ./clinic { Clinic, Minute, Span }
+
+// `kind` is a position in the clinic's visit types.
+pub data Slot { kind: Size, start: Minute }
+
+pub type Template { pub readonly clinic: Frozen<Clinic>, pub readonly slots: List<Slot> }
+  claim keeps_rules(@clinic, @slots)
+
+spec fn end_of(clinic: Clinic, slot: Slot) -> Int {
+  slot.start + (clinic.visit_types.get(slot.kind)?.slot_minutes else 0)
+}
+
+spec fn keeps_rules(clinic: Clinic, slots: [Slot]) -> Bool {
+  (every slot in slots { slot.kind < clinic.visit_types.size })
+    and (every kind, visit in clinic.visit_types {
+      slots.count(slot => slot.kind == kind) == visit.count
+    })
+    and (every slot in slots {
+      slot.start % clinic.step == 0
+        and clinic.hours.start <= slot.start
+        and end_of(clinic, slot) <= clinic.hours.end
+        and every pause in clinic.breaks {
+          end_of(clinic, slot) <= pause.start or pause.end <= slot.start
+        }
+    })
+    and every at in 1..slots.size { end_of(clinic, slots[at - 1]) <= slots[at].start }
+}
+
+pub fn Slot.length(self, clinic: Clinic) -> Int { clinic.visit_types[@kind].slot_minutes }
+
+pub fn Slot.end(self, clinic: Clinic) -> Int { @start + @length(clinic) }
+
+fn has_requested_visits(clinic: Clinic, slots: [Slot]) -> Bool {
+  for kind, visit in clinic.visit_types {
+    if slots.count(slot => slot.kind == kind) != visit.count { return false }
+  }
+
+  slots.all(slot => slot.kind < clinic.visit_types.size)
+}
+
+fn is_bookable(clinic: Clinic, slot: Slot) -> Bool {
+  end = slot.end(clinic)
+  slot.start % clinic.step == 0
+    and clinic.hours.start <= slot.start
+    and end <= clinic.hours.end
+    and not clinic.breaks.any(pause => pause.start < end and slot.start < pause.end)
+}
+
+fn is_one_at_a_time(clinic: Clinic, slots: [Slot]) -> Bool {
+  for at in 1..slots.size {
+    if slots[at].start < slots[at - 1].end(clinic) { return false }
+  }
+
+  true
+}
+
+// Returns none if the slots break a rule.
+pub fn Template.of(clinic: Frozen<Clinic>, slots: [Slot]) -> Template? {
+  claim (result is not none) == keeps_rules(clinic, slots)
+  claim if result is some(template) {
+    identical(template.clinic, clinic) and template.slots == slots
+  }
+
+  if has_requested_visits(clinic, slots)
+      and slots.all(slot => is_bookable(clinic, slot))
+      and is_one_at_a_time(clinic, slots) {
+    Template { clinic, slots: copy slots }
+  } else {
+    none
+  }
+}
+
+// The claims below say what must never happen to a person, minute by minute.
+
+spec fn is_booked(template: Template, at: Int, minute: Int) -> Bool {
+  0 <= at < template.slots.size
+    and template.slots[at].start <= minute < end_of(template.clinic, template.slots[at])
+}
+
+pub proof fn nobody_is_booked_in_time_off(template: Template, at: Int, minute: Int) {
+  require is_booked(template, at, minute)
+  claim template.clinic.hours.start <= minute < template.clinic.hours.end
+  claim every pause in template.clinic.breaks { not (pause.start <= minute < pause.end) }
+}
+
+pub proof fn no_minute_is_booked_twice(template: Template, first: Int, second: Int, minute: Int) {
+  require is_booked(template, first, minute), is_booked(template, second, minute)
+  claim first == second
+}
