@@ -49,6 +49,12 @@ pub fn Clinic.sessions(self) -> List<Span> {
   sessions
 }
 
+// Returns the first start from `earliest` on at which a slot fits in a session.
+pub fn first_fit(sessions: [Span], earliest: Int, length: Int) -> Int? {
+  session = try sessions.first_where(span => max(earliest, span.start) + length <= span.end)
+  max(earliest, session.start)
+}
+
 pub fn Clinic.working_minutes(self) -> Int { @sessions().sum(span => span.end - span.start) }
 
 pub fn Clinic.booked_minutes(self) -> Int {
