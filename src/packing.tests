@@ -1,4 +1,4 @@
-import ./samples { small_clinic, visits }
+import ./fixtures { small_clinic, visits }
 
 test "the file's order is kept if it fits" {
   expect fitting_order(small_clinic([visits(2, 10), visits(0, 5), visits(2, 40)])) == [0, 0, 2, 2]

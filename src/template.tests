@@ -1,4 +1,4 @@
-import ./samples { slots_at, small_clinic, visits }
+import ./fixtures { slots_at, small_clinic, visits }
 
 fn is_accepted(pairs: [(Size, Minute)]) -> Bool {
   Template.of(small_clinic([visits(2, 30), visits(1, 10)]), slots_at(pairs)) is not none

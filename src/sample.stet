@@ -1,0 +1,63 @@
+// Invented days for one clinic, and what the old module can do with them.
+
+import ./clinic { Clinic, Minute, Weights }
+import ./old_module { Days, Totals }
+import ./packing
+import ./template { Template }
+
+pub type DayCount = Size where it >= 1, "must be at least 1"
+
+// The old module invents each day from a seed and the day's number.
+pub data DayNumbers { seed: Int, first: Int, count: DayCount }
+
+pub type Sample {
+  pub readonly clinic: Frozen<Clinic>,
+  pub readonly numbers: DayNumbers,
+  days: Days,
+}
+
+// The old module's choice, which has the same gap after every slot.
+pub data Uniform { gap: Minute, template: Template }
+
+pub data BrokenTemplate {}
+
+pub fn Sample.invent(clinic: Frozen<Clinic>, numbers: DayNumbers) -> Sample {
+  claim if succeeds {
+    result.numbers == numbers and identical(result.clinic, clinic)
+  }
+
+  claim before Days.invent(_, _, seed, first, count) {
+    seed == numbers.seed and first == numbers.first and count == numbers.count
+  }
+
+  DayNumbers { seed, first, count } = numbers
+  days = Days.invent(clinic.sessions(), clinic.visit_types, seed, first, count)
+  Sample { clinic, numbers, days }
+}
+
+pub fn Sample.play(self, template: Template) -> Totals {
+  claim if succeeds { Days.play(slots: template.slots) returned result }
+
+  @days.play(template.slots)
+}
+
+pub fn Sample.best_uniform(self) -> Uniform {
+  claim if succeeds { identical(result.template.clinic, @clinic) }
+
+  order = packing.fitting_order(@clinic)
+  spacing = @days.best_uniform_gap(order, @clinic.step, @clinic.weights)
+  template = Template.of(@clinic, spacing.slots) else fail BrokenTemplate {}
+  Uniform { gap: spacing.gap, template }
+}
+
+// A lower score is better.
+pub fn score(totals: Totals, weights: Weights) -> i128 {
+  claim result
+    == totals.waiting * weights.waiting
+      + totals.idle * weights.idle
+      + totals.overtime * weights.overtime
+
+  i128(totals.waiting) * i128(weights.waiting)
+    + i128(totals.idle) * i128(weights.idle)
+    + i128(totals.overtime) * i128(weights.overtime)
+}

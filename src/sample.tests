@@ -1,0 +1,57 @@
+import ./clinic { VisitType }
+import ./fixtures { slots_at, small_clinic, visits }
+import ./old_module { Spacing }
+
+fn sample_of(visit: VisitType, first: Int, count: DayCount, seed: Int = 1) -> Sample {
+  Sample.invent(small_clinic([visit]), DayNumbers { seed, first, count })
+}
+
+fn play_at(sample: Sample, starts: [Minute]) -> Totals {
+  slots = slots_at(starts.map(start => (0, start)))
+  sample.play(Template.of(sample.clinic, slots) else panic("the test's slots break a rule"))
+}
+
+test "Python plays a template through every day" {
+  // Visits of 40 minutes start at 01:00, 01:40 (10 late, and 20 into the break) and 02:35.
+  sample = sample_of(VisitType { ..visits(3, 30), mean_minutes: 40.0 }, 0, 2)
+  expect play_at(sample, [60, 90, 155]) == Totals { waiting: 1200, idle: 600, overtime: 2400 }
+}
+
+test "callers who never turn up leave the clinician idle" {
+  sample = sample_of(VisitType { ..visits(2, 30), no_show_percent: 100.0 }, 0, 1)
+  expect play_at(sample, [60, 90]) == Totals { waiting: 0, idle: 1800, overtime: 0 }
+}
+
+test "a day is chosen by its seed and number, and stays the same however often it's played" {
+  visit = VisitType { ..visits(3, 30), spread_minutes: 20.0 }
+  starts: List<Minute> = [60, 90, 150]
+  both = sample_of(visit, -20, 40)
+  earlier = play_at(sample_of(visit, -20, 20), starts)
+  later = play_at(sample_of(visit, 0, 20), starts)
+  expect earlier != later and play_at(sample_of(visit, 0, 20, seed: 2), starts) != later
+  for _ in 0..2 {
+    expect play_at(both, starts).waiting == earlier.waiting + later.waiting
+  }
+}
+
+test "the old module's gap follows the clinic's weights" {
+  (weights, gap) = each(
+    (Weights { waiting: 1, idle: 0, overtime: 0 }, 10),
+    (Weights { waiting: 0, idle: 1, overtime: 0 }, 0),
+    (Weights { waiting: 0, idle: 0, overtime: 1 }, 5),
+  )
+
+  long = small_clinic([VisitType { ..visits(3, 20), mean_minutes: 30.0 }])
+  sample = Sample.invent(Frozen.of(Clinic { ..long.value, weights }), DayNumbers {
+    seed: 1,
+    first: 0,
+    count: 1,
+  })
+
+  expect sample.best_uniform().gap == gap
+}
+
+test "a template from Python that breaks a rule is refused" {
+  Days.best_uniform_gap.answer_next(Spacing { gap: 0, slots: slots_at([(0, 60), (0, 100)]) })
+  expect sample_of(visits(2, 30), 0, 1).best_uniform() fails BrokenTemplate {}
+}
