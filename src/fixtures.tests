@@ -1,6 +1,6 @@
 // Small clinics and templates for the tests of other modules.
 import ./clinic { Clinic, Count, Length, Minute, Span, VisitType, Weights }
-import ./template { Slot }
+import ./template { Slot, Template }
 
 // Visits that always last just as long as their slots.
 pub fn visits(count: Count, minutes: Length) -> VisitType {
@@ -27,4 +27,8 @@ pub fn small_clinic(take visit_types: List<VisitType>) -> Frozen<Clinic> {
 // Each pair is a kind and a start.
 pub fn slots_at(pairs: [(Size, Minute)]) -> List<Slot> {
   pairs.map(((kind, start)) => Slot { kind, start })
+}
+
+pub fn template_at(clinic: Frozen<Clinic>, pairs: [(Size, Minute)]) -> Template {
+  Template.of(clinic, slots_at(pairs)) else panic("the test's slots break a rule")
 }

@@ -1,5 +1,5 @@
 import ./clinic { VisitType }
-import ./fixtures { slots_at, small_clinic, visits }
+import ./fixtures { slots_at, small_clinic, template_at, visits }
 import ./old_module { Spacing }
 
 fn sample_of(visit: VisitType, first: Int, count: DayCount, seed: Int = 1) -> Sample {
@@ -7,8 +7,7 @@ fn sample_of(visit: VisitType, first: Int, count: DayCount, seed: Int = 1) -> Sa
 }
 
 fn play_at(sample: Sample, starts: [Minute]) -> Totals {
-  slots = slots_at(starts.map(start => (0, start)))
-  sample.play(Template.of(sample.clinic, slots) else panic("the test's slots break a rule"))
+  sample.play(template_at(sample.clinic, starts.map(start => (0, start))))
 }
 
 test "Python plays a template through every day" {

@@ -3,4 +3,6 @@
 set -eu
 
 "$PROGRAM" "$(dirname "$0")/../examples/clinic.json" > out
-grep -q '330 of 450 minutes' out
+test "$(grep -c 'New patient' out)" = 4
+test "$(grep -c 'Follow-up' out)" = 10
+test "$(grep -c 'Refill' out)" = 6
