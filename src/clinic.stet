@@ -55,6 +55,12 @@ pub fn first_fit(sessions: [Span], earliest: Int, length: Int) -> Int? {
   max(earliest, session.start)
 }
 
+// Returns the last start up to `latest` at which a slot fits in a session.
+pub fn last_fit(sessions: [Span], latest: Int, length: Int) -> Int? {
+  session = try sessions.last_where(span => min(latest, span.end - length) >= span.start)
+  min(latest, session.end - length)
+}
+
 pub fn Clinic.working_minutes(self) -> Int { @sessions().sum(span => span.end - span.start) }
 
 pub fn Clinic.booked_minutes(self) -> Int {

@@ -1,0 +1,62 @@
+import ./fixtures { slots_at, small_clinic, template_at, visits }
+import ./packing
+
+// The day runs from 60 to 240, with a break from 120 to 150. Kinds 0 and 1 take 20 and 10 minutes.
+fn starting_template() -> Template {
+  clinic = small_clinic([visits(2, 20), visits(2, 10)])
+  template_at(clinic, [(0, 65), (1, 90), (0, 160), (1, 200)])
+}
+
+fn after(move: Move) -> List<Slot> {
+  moved = apply(starting_template(), move) else panic("the move was refused")
+  moved.slots
+}
+
+fn block(first: Size, last: Size) -> Block { Block { first, last } }
+
+test "a block shifts as a whole, and the rest stays" {
+  expect after(:shift(block(1, 2), 10)) == slots_at([(0, 65), (1, 100), (0, 170), (1, 200)])
+  expect after(:shift(block(2, 3), -5)) == slots_at([(0, 65), (1, 90), (0, 155), (1, 195)])
+}
+
+test "a block pushes its neighbors" {
+  expect after(:shift(block(0, 0), 15)) == slots_at([(0, 80), (1, 100), (0, 160), (1, 200)])
+  expect after(:shift(block(3, 3), -25)) == slots_at([(0, 65), (1, 90), (0, 155), (1, 175)])
+}
+
+test "a slot jumps over a break, in either direction" {
+  expect after(:shift(block(1, 1), 25)) == slots_at([(0, 65), (1, 150), (0, 160), (1, 200)])
+  expect after(:shift(block(2, 2), -15)) == slots_at([(0, 65), (1, 90), (0, 100), (1, 200)])
+}
+
+test "a block stops at the ends of the day" {
+  expect after(:shift(block(0, 1), -500)) == slots_at([(0, 60), (1, 80), (0, 160), (1, 200)])
+  expect after(:shift(block(2, 3), 500)) == slots_at([(0, 65), (1, 90), (0, 210), (1, 230)])
+}
+
+test "a visit takes its gap to its new place" {
+  expect after(:swap_ends(block(0, 1))) == slots_at([(1, 65), (0, 95), (0, 160), (1, 200)])
+  expect after(:rotate(block(0, 2), 2)) == slots_at([(0, 65), (0, 150), (1, 175), (1, 200)])
+}
+
+test "a move is only refused if its order can't fit" (seed: u8) {
+  clinic = small_clinic([visits(1, 45), visits(2, 25), visits(3, 15)])
+  var template = template_at(clinic, [(0, 60), (2, 105), (1, 150), (1, 175), (2, 200), (2, 215)])
+  var rng = random.new(seed)
+  for _ in 0..50 {
+    move = random_move(template, edit rng)
+    var order = template.slots.map(slot => slot.kind)
+    match move {
+      :shift(_, _) => {}
+      :swap_ends(ends) => order.swap(ends.first, ends.last)
+      :rotate(part, count) => for _ in 0..count {
+        order.insert(part.last, order.remove(part.first))
+      }
+    }
+
+    moved = apply(template, move)
+    expect (moved is not none) == packing.fits(clinic, order)
+    template = moved else continue
+    expect template.slots.map(slot => slot.kind) == order
+  }
+}
