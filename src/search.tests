@@ -1,0 +1,59 @@
+import ./clinic { Minute, VisitType }
+import ./fixtures { slots_at, small_clinic, template_at, visits }
+import ./old_module { Days }
+import ./sample { DayCount, DayNumbers }
+
+fn sample_of(take visit_types: List<VisitType>, count: DayCount, seed: Int = 1) -> Sample {
+  Sample.invent(small_clinic(visit_types), DayNumbers { seed, first: 0, count })
+}
+
+fn score_on(sample: Sample, template: Template) -> i128 {
+  score(sample.play(template), sample.clinic.weights)
+}
+
+fn unsteady_visits() -> List<VisitType> {
+  [
+    VisitType { ..visits(1, 30), mean_minutes: 35.0, spread_minutes: 25.0 },
+    VisitType { ..visits(2, 25), spread_minutes: 8.0, no_show_percent: 10.0 },
+  ]
+}
+
+test "uneven gaps and a new order make a day with no waste" {
+  // The only such days start with a visit of 40 minutes and one of 20, in either order.
+  sample = sample_of([VisitType { ..visits(2, 20), mean_minutes: 40.0 }, visits(2, 20)], 1)
+  start = sample.best_uniform().template
+  expect score_on(sample, start) > 0
+  expect score_on(sample, improve(sample, start, 2000)) == 0
+}
+
+test "on a small day, the search finds the best of all templates" {
+  sample = sample_of(unsteady_visits(), 20, seed: each(1..4))
+  var scores = List<i128>()
+  for first in 60..240 by 5 {
+    for second in first..240 by 5 {
+      for third in second..240 by 5 {
+        for long in 0..3 {
+          var slots = slots_at([(1, first), (1, second), (1, third)])
+          slots[long].kind = 0
+          if Template.of(sample.clinic, slots) is some(each) { scores.push(score_on(sample, each)) }
+        }
+      }
+    }
+  }
+
+  found = improve(sample, sample.best_uniform().template, 2000)
+  expect score_on(sample, found) == scores.min()
+}
+
+test "the result is the best template that was played" (seed: u8, tries: u8) {
+  sample = sample_of(unsteady_visits(), 5, seed)
+  found = improve(sample, sample.best_uniform().template, tries)
+  played = Days.play.calls.filter_map(call => call.result)
+  expect score_on(sample, found) == played.map(totals => score(totals, sample.clinic.weights)).min()
+}
+
+test "a template that can't be beaten is kept" {
+  sample = sample_of([visits(2, 30)], 1)
+  start = template_at(sample.clinic, [(0, 60), (0, 90)])
+  expect improve(sample, start, each(0, 1, 200)).slots == start.slots
+}
