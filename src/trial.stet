@@ -1,0 +1,96 @@
+// Shapes a new template on one set of days, and tests it against the old one on another.
+
+import ./clinic { Clinic, Minute }
+import ./old_module { Days, Totals }
+import ./sample { DayCount, DayNumbers, Sample, score }
+import ./search
+import ./template { Template }
+
+pub data Plan { seed: Int, search_days: DayCount, test_days: DayCount, tries: Size }
+
+// Search days have negative numbers and test days don't, so neither count changes the other's days.
+fn Plan.search_numbers(self) -> DayNumbers {
+  DayNumbers { seed: @seed, first: -@search_days, count: @search_days }
+}
+
+fn Plan.test_numbers(self) -> DayNumbers { DayNumbers { seed: @seed, first: 0, count: @test_days } }
+
+spec fn has_day(numbers: DayNumbers, day: Int) -> Bool {
+  numbers.first <= day < numbers.first + numbers.count
+}
+
+pub proof fn no_test_day_is_a_search_day(plan: Plan, day: Int) {
+  claim not (has_day(plan.search_numbers(), day) and has_day(plan.test_numbers(), day))
+}
+
+// A template, and how it did on the test days.
+pub data Entrant { template: Template, totals: Totals }
+
+pub type Trial {
+  pub readonly clinic: Frozen<Clinic>,
+  pub readonly test_days: DayCount,
+  pub readonly uniform_gap: Minute,
+  pub readonly uniform: Entrant,
+  pub readonly shaped: Entrant,
+}
+  claim identical(@uniform.template.clinic, @clinic) and identical(@shaped.template.clinic, @clinic)
+
+spec fn was_tested(entrant: Entrant, clinic: Frozen<Clinic>, plan: Plan) -> Bool {
+  any Sample.play(days, template) returned totals {
+    days.numbers == plan.test_numbers()
+      and identical(days.clinic, clinic)
+      and template.slots == entrant.template.slots
+      and totals == entrant.totals
+  }
+}
+
+pub fn Trial.run(clinic: Frozen<Clinic>, plan: Plan) -> Trial {
+  claim if succeeds {
+    identical(result.clinic, clinic) and result.test_days == plan.test_days
+  }
+
+  // Both templates face the same test days.
+  claim if succeeds {
+    was_tested(result.uniform, clinic, plan) and was_tested(result.shaped, clinic, plan)
+  }
+
+  // Both are chosen on the search days, before any test day has been invented.
+  claim before Sample.best_uniform(days) { days.numbers == plan.search_numbers() }
+  claim before search.improve(days, _, _) { days.numbers == plan.search_numbers() }
+  claim before Sample.invent(_, numbers) {
+    numbers == plan.search_numbers()
+      or (numbers == plan.test_numbers() and search.improve returned _)
+  }
+
+  claim search.improve.calls.size <= 1
+  claim never uses Days.invent except [Sample.invent]
+
+  search_days = Sample.invent(clinic, plan.search_numbers())
+  uniform = search_days.best_uniform()
+  shaped = search.improve(search_days, uniform.template, plan.tries)
+
+  test_days = Sample.invent(clinic, plan.test_numbers())
+  Trial {
+    clinic,
+    test_days: plan.test_days,
+    uniform_gap: uniform.gap,
+    uniform: Entrant { template: uniform.template, totals: test_days.play(uniform.template) },
+    shaped: Entrant { template: shaped, totals: test_days.play(shaped) },
+  }
+}
+
+pub fn Trial.score_of(self, entrant: Entrant) -> i128 { score(entrant.totals, @clinic.weights) }
+
+// A tie keeps the old template.
+pub fn Trial.is_shaped_better(self) -> Bool {
+  claim result == (score(@shaped.totals, @clinic.weights) < score(@uniform.totals, @clinic.weights))
+
+  // Whatever the weights are, nobody is told to change for a day that's better in no way.
+  claim if result {
+    @shaped.totals.waiting < @uniform.totals.waiting
+      or @shaped.totals.idle < @uniform.totals.idle
+      or @shaped.totals.overtime < @uniform.totals.overtime
+  }
+
+  @score_of(@shaped) < @score_of(@uniform)
+}

@@ -1,0 +1,44 @@
+import ./clinic { VisitType }
+import ./fixtures { small_clinic, visits }
+
+fn unsteady_clinic() -> Frozen<Clinic> {
+  small_clinic([
+    VisitType { ..visits(2, 25), spread_minutes: 20.0 },
+    VisitType { ..visits(4, 10), spread_minutes: 3.0, no_show_percent: 10.0 },
+  ])
+}
+
+fn plan_with(seed: Int, search_days: DayCount, tries: Size = 500) -> Plan {
+  Plan { seed, search_days, test_days: 300, tries }
+}
+
+test "a template that's shaped on enough days wins" {
+  expect Trial.run(unsteady_clinic(), plan_with(each(1..4), 100)).is_shaped_better()
+}
+
+test "a template that only suits its search day loses" {
+  var losses = 0
+  for seed in 1..=10 {
+    plan = plan_with(seed, 1)
+    trial = Trial.run(unsteady_clinic(), plan)
+    search_day = Sample.invent(trial.clinic, plan.search_numbers())
+    looked_better = score(search_day.play(trial.shaped.template), trial.clinic.weights)
+      < score(search_day.play(trial.uniform.template), trial.clinic.weights)
+    if looked_better and not trial.is_shaped_better() { losses += 1 }
+  }
+
+  expect losses > 0
+}
+
+test "the same template gets the same totals, and a tie keeps the old one" {
+  trial = Trial.run(unsteady_clinic(), plan_with(1, 10, tries: 0))
+  expect trial.shaped.totals == trial.uniform.totals and trial.uniform.totals.waiting > 0
+  expect not trial.is_shaped_better()
+}
+
+test "the test days have no say in either template" {
+  few = Trial.run(unsteady_clinic(), Plan { ..plan_with(1, 10), test_days: 1 })
+  many = Trial.run(unsteady_clinic(), plan_with(1, 10))
+  expect few.uniform.template.slots == many.uniform.template.slots
+  expect few.shaped.template.slots == many.shaped.template.slots
+}
