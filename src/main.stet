@@ -1,6 +1,7 @@
 // spacing CLINIC
 //
-// Reads a clinic's file, and prints the old module's template for it.
+// Shapes a clinic's daily template, tests it against the old Python module's uniform spacing, and
+// prints the better of the two.
 import cli
 import glue
 import io
@@ -8,21 +9,24 @@ import system
 import ./clinic_file
 import ./packing
 import ./report
-import ./sample { DayCount, DayNumbers, Sample }
+import ./sample { DayCount }
+import ./trial { Plan, Trial }
 
 // Shapes a clinic's daily template of video appointments.
 data Options {
   clinic: cli.File,             // a JSON file with the clinic's hours, breaks and visit types
   seed: Int = 1,                // chooses the invented days
-  search_days: DayCount = 400,  // how many days to shape the template on
+  search_days: DayCount = 400,  // how many days to shape the templates on
+  test_days: DayCount = 5000,   // how many other days to test them on
+  tries: Size = 10_000,         // how many changes the search tries
 }
 
 Options is cli.Cli { clinic as "CLINIC" }
 
 fn run(options: Options) -> Text {
   clinic = clinic_file.parse(io.read(options.clinic.path()))
-  numbers = DayNumbers { seed: options.seed, first: 0, count: options.search_days }
-  report.timetable(Sample.invent(Frozen.of(clinic), numbers).best_uniform().template)
+  Options { seed, search_days, test_days, tries, .. } = options
+  report.recommendation(Trial.run(Frozen.of(clinic), Plan { seed, search_days, test_days, tries }))
 }
 
 // Prints the message on standard error, with any control characters escaped, and returns the code.

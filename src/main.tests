@@ -1,6 +1,6 @@
 // These tests run the real main on a simulated machine.
 import server/scenarios { CommandResult, run_command }
-import ./old_module { Days }
+import ./old_module { Days, Totals }
 
 const example: Str = embed "../examples/clinic.json"
 
@@ -15,10 +15,81 @@ const overrunning: Str = `
     {"name": "Review", "count": 3, "slot_minutes": 20, "mean_minutes": 30, "spread_minutes": 0}]}
   `
 
-test "the old module's template is printed" with scenarios {
+test "the old template is kept if the new one only ties" with scenarios {
   with_clinic(overrunning, () => {
-    expect run_command("clinic.json")
-      == CommandResult { stdout: "09:00-09:20  Review\n09:30-09:50  Review\n10:00-10:20  Review\n" }
+    expect run_command("clinic.json --search-days 3 --test-days 1 --tries 300") == CommandResult {
+      stdout: """
+        Keep the old template. The new one scored no better on 1 test day that the search never saw.
+
+        09:00-09:20  Review
+        09:30-09:50  Review
+        10:00-10:20  Review
+
+        Minutes per day  Old (10-minute gaps)  New
+        Waiting                           0.0  0.0
+        Idle                              0.0  0.0
+        Overtime                          0.0  0.0
+        Score                             0.0  0.0
+
+        Score = 1 x waiting + 1 x idle + 2 x overtime. Lower is better.
+
+        """,
+    }
+  })
+}
+
+// With no gaps, the old template keeps the second caller and the third for 15 minutes each. Gaps
+// of 5 minutes don't fit. With the long visit last, nobody waits, but the day still ends 10 late.
+const long_visit_first: Str = `
+  {"opens": "9:00", "closes": "10:05", "weights": {"waiting": 3, "idle": 4, "overtime": 5},
+   "visit_types": [
+    {"name": "Long", "count": 1, "slot_minutes": 20, "mean_minutes": 35, "spread_minutes": 0},
+    {"name": "Short", "count": 2, "slot_minutes": 20, "mean_minutes": 20, "spread_minutes": 0}]}
+  `
+
+test "the new template is recommended if it scores better" with scenarios {
+  with_clinic(long_visit_first, () => {
+    expect run_command("clinic.json --search-days 3 --test-days 7 --tries 300") == CommandResult {
+      stdout: """
+        Use the new template. It scored better on 7 test days that the search never saw.
+
+        09:00-09:20  Short
+        09:20-09:40  Short
+        09:40-10:00  Long
+
+        Minutes per day  Old (no gaps)   New
+        Waiting                   30.0   0.0
+        Idle                       0.0   0.0
+        Overtime                  10.0  10.0
+        Score                    140.0  50.0
+
+        Score = 3 x waiting + 4 x idle + 5 x overtime. Lower is better.
+
+        """,
+    }
+  })
+}
+
+test "the test days decide, and their totals are shown as minutes per day" with scenarios {
+  // With no tries, Python plays the start of the search, and then the old and the new template.
+  for waiting in [0, 600, 660] {
+    Days.play.answer_next(Totals { waiting, idle: waiting * 2, overtime: waiting * 3 })
+  }
+
+  with_clinic(overrunning, () => {
+    output = run_command("clinic.json --test-days 2 --tries 0").stdout
+    expect output.starts_with("Keep the old template.")
+    expect output.lines()[7..11].map(line => line.words().list().join(" "))
+      == ["Waiting 5.0 5.5", "Idle 10.0 11.0", "Overtime 15.0 16.5", "Score 45.0 49.5"]
+  })
+}
+
+test "a seed repeats its answer, and another seed has other days" with scenarios {
+  with_clinic(example, () => {
+    command = "clinic.json --search-days 10 --test-days 10 --tries 50"
+    first = run_command(command)
+    expect first.exit_code == 0 and run_command(command) == first
+    expect run_command("{command} --seed 2").stdout != first.stdout
   })
 }
 
@@ -54,5 +125,8 @@ test "a missing file or a wrong option exits with 2" with scenarios {
     expect run_command("x")
       == CommandResult { exit_code: 2, stderr: "spacing: \"x\": no such file or folder\n" }
     expect run_command("").exit_code == 2
+    expect run_command("clinic.json --test-days 0").exit_code == 2
+    expect run_command("clinic.json --search-days 0").exit_code == 2
+    expect run_command("clinic.json --tries -1").exit_code == 2
   })
 }

@@ -2,10 +2,62 @@
 
 import unicode
 import ./clinic { Span }
+import ./sample { score }
 import ./template { Template }
+import ./trial { Trial }
+
+// Says which template to use, shows it, and compares the two.
+pub fn recommendation(trial: Trial) -> Text {
+  // The one timetable that's shown is the new one just when that scored better on the test days.
+  claim timetable.calls.size == 1
+  claim before timetable(shown) {
+    if score(trial.shaped.totals, trial.clinic.weights)
+        < score(trial.uniform.totals, trial.clinic.weights) {
+      shown.slots == trial.shaped.template.slots
+    } else {
+      shown.slots == trial.uniform.template.slots
+    }
+  }
+
+  days = "{trial.test_days.with_noun("test day", "test days")} that the search never saw"
+  advice = if trial.is_shaped_better() {
+    "Use the new template. It scored better on {days}.\n\n{timetable(trial.shaped.template)}"
+  } else {
+    verdict = "Keep the old template. The new one scored no better on {days}."
+    "{verdict}\n\n{timetable(trial.uniform.template)}"
+  }
+
+  "{advice}\n{comparison(trial)}"
+}
+
+fn comparison(trial: Trial) -> Text {
+  uniform = trial.uniform.totals
+  shaped = trial.shaped.totals
+  weights = trial.clinic.weights
+  gaps = if trial.uniform_gap == 0 { "no gaps" } else { "{trial.uniform_gap}-minute gaps" }
+  columns = unicode.format_table(
+    [
+      ["Minutes per day", "Old ({gaps})", "New"],
+      row(trial, "Waiting", uniform.waiting, shaped.waiting),
+      row(trial, "Idle", uniform.idle, shaped.idle),
+      row(trial, "Overtime", uniform.overtime, shaped.overtime),
+      row(trial, "Score", trial.score_of(trial.uniform), trial.score_of(trial.shaped)),
+    ],
+    [:left, :right, :right],
+  )
+
+  formula = "{weights.waiting} x waiting + {weights.idle} x idle + {weights.overtime} x overtime"
+  "{columns}\nScore = {formula}. Lower is better.\n"
+}
+
+fn row(trial: Trial, label: Str, uniform_seconds: i128, shaped_seconds: i128) -> List<Text> {
+  averages =
+    [uniform_seconds, shaped_seconds].map(seconds => F64(seconds) / 60.0 / F64(trial.test_days))
+  [label, averages[0].to_fixed(1), averages[1].to_fixed(1)]
+}
 
 // Returns a line for each slot and each break, in order of time.
-pub fn timetable(template: Template) -> Text {
+fn timetable(template: Template) -> Text {
   clinic = template.clinic
   var entries = clinic.breaks.map(pause => (pause, "(break)"))
   for slot in template.slots {

@@ -5,7 +5,7 @@ import ./old_module { Days, Totals }
 import ./packing
 import ./template { Template }
 
-pub type DayCount = Size where it >= 1, "must be at least 1"
+pub type DayCount = Int where it >= 1
 
 // The old module invents each day from a seed and the day's number.
 pub data DayNumbers { seed: Int, first: Int, count: DayCount }

@@ -3,6 +3,7 @@
 set -eu
 
 "$PROGRAM" "$(dirname "$0")/../examples/clinic.json" > out
+grep -q '^Use the new template' out
 test "$(grep -c 'New patient' out)" = 4
 test "$(grep -c 'Follow-up' out)" = 10
 test "$(grep -c 'Refill' out)" = 6
