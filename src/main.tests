@@ -1,4 +1,5 @@
 // These tests run the real main on a simulated machine.
+import json
 import server/scenarios { CommandResult, run_command }
 import ./old_module { Days, Totals }
 
@@ -128,5 +129,80 @@ test "a missing file or a wrong option exits with 2" with scenarios {
     expect run_command("clinic.json --test-days 0").exit_code == 2
     expect run_command("clinic.json --search-days 0").exit_code == 2
     expect run_command("clinic.json --tries -1").exit_code == 2
+  })
+}
+
+// These count steps of 10 minutes, in a day that runs from 00:00 to 04:00.
+type Tick = Int where 0 <= it <= 21
+type Few = Int where 0 <= it <= 3
+
+fn clock_at(ticks: Int) -> Text { "0{ticks / 6}:{ticks % 6}0" }
+
+fn ticks_at(clock: Str) -> Int { Int(clock[1] - '0') * 6 + Int(clock[3] - '0') }
+
+// Each pause is a start and a length, and each visit type is a count and a length. Lengths are one
+// step more than they say, and the breaks may overlap.
+fn clinic_with(pauses: [(Tick, Few)], visit_types: [(Few, Few)]) -> Text {
+  var breaks = List<Text>(), visits = List<Text>()
+  for (start, length) in pauses {
+    end = min(start + length + 1, 24)
+    breaks.push(json.object().put("from", clock_at(start)).put("to", clock_at(end)).finish())
+  }
+
+  for kind, (count, length) in visit_types {
+    minutes = (length + 1) * 10
+    visit = json.object().put("name", "kind{kind}").put("count", count).put("slot_minutes", minutes)
+    visits.push(visit.put("mean_minutes", minutes).put("spread_minutes", 10).finish())
+  }
+
+  hours = `"opens": "00:00", "closes": "04:00", "step_minutes": 10`
+  "\{{hours}, \"breaks\": [{breaks.join(",")}], \"visit_types\": [{visits.join(",")}]}"
+}
+
+// Tries every way to book the remaining lengths in the free steps from `from` on.
+fn can_book(is_free: [Bool], from: Int, lengths: [Int]) -> Bool {
+  if lengths.is_empty() { return true }
+  if lengths.sum() > is_free[from..].count(free => free) { return false }
+  for at, length in lengths {
+    if lengths[..at].has(length) { continue }
+    var start = from
+    while start + length <= 24 and is_free[start..start + length].has(false) { start += 1 }
+    if start + length <= 24
+        and can_book(is_free, start + length, lengths[..at] + lengths[at + 1..]) {
+      return true
+    }
+  }
+
+  false
+}
+
+test "any day that can be booked is printed with the right visits, and clear of its breaks" (
+  pauses: [(Tick, Few); 3],
+  visit_types: [(Few, Few); 3],
+) with scenarios {
+  var is_free = List.filled(24, true), lengths = List<Int>()
+  for (start, length) in pauses {
+    for tick in start..min(start + length + 1, 24) { is_free[tick] = false }
+  }
+
+  for (count, length) in visit_types { lengths.grow_by(count, length + 1) }
+  with_clinic(clinic_with(pauses, visit_types), () => {
+    run = run_command("clinic.json --search-days 10 --test-days 10 --tries 60")
+    if lengths.is_empty() or not can_book(is_free, 0, lengths) {
+      expect run.exit_code == 1 and run.stdout == ""
+      return
+    }
+
+    expect run.exit_code == 0
+    var booked = Set<Int>()
+    for kind, (count, length) in visit_types {
+      lines = run.stdout.lines().filter(line => line.ends_with("  kind{kind}"))
+      expect lines.size == count
+      for line in lines {
+        start = ticks_at(line)
+        expect ticks_at(line[6..]) == start + length + 1
+        for tick in start..=start + length { expect is_free[tick] and booked.add(tick) }
+      }
+    }
   })
 }

@@ -1,0 +1,45 @@
+#!/usr/bin/env python3
+"""Runs the built program, $PROGRAM, on the fullest and the most awkward days that there can be."""
+
+import json
+import os
+import subprocess
+
+
+def visit_type(name, minutes):
+    return dict(name=name, count=1, slot_minutes=minutes, mean_minutes=minutes, spread_minutes=1)
+
+
+def clock(minute):
+    return f"{minute // 60:02}:{minute % 60:02}"
+
+
+def run(visit_types, break_starts):
+    breaks = [{"from": clock(start), "to": clock(start + 1)} for start in break_starts]
+    clinic = dict(opens="00:00", closes="24:00", step_minutes=1, breaks=breaks)
+    with open("clinic.json", "w") as file:
+        json.dump({**clinic, "visit_types": visit_types}, file)
+    options = ["--search-days", "20", "--test-days", "20", "--tries", "200"]
+    command = [os.environ["PROGRAM"], "clinic.json", *options]
+    return subprocess.run(command, capture_output=True, text=True)
+
+
+def booked_starts(result, names):
+    """Checks that each name is booked once, and returns the start times."""
+    assert result.returncode == 0, result.stderr
+    slots = [line.split() for line in result.stdout.splitlines() if "  type" in line]
+    assert sorted(name for _, name in slots) == sorted(names)
+    return [span[:5] for span, _ in slots]
+
+
+# Every minute is booked, and then every minute between 720 breaks.
+for every in [1, 2]:
+    names = [f"type{minute}" for minute in range(0, 1440, every)]
+    result = run([visit_type(name, 1) for name in names], range(1, 1440, 2) if every == 2 else [])
+    assert booked_starts(result, names) == [clock(minute) for minute in range(0, 1440, every)]
+
+# Slots of 37 even lengths nearly fill sessions of 119 minutes. They can't fit, but there are too
+# many orders to rule out, so the program has to give up instead of hanging.
+lengths = [*range(2, 76, 2), 20]
+result = run([visit_type(f"type{at}", each) for at, each in enumerate(lengths)], range(119, 1440, 120))
+assert result.returncode == 1 and "gave up" in result.stderr, result
