@@ -1,6 +1,6 @@
 {
   "opens": "08:30",
-  "closes": "17:00",
+  "closes": "16:00",
   "breaks": [
     { "from": "10:30", "to": "10:45" },
     { "from": "12:30", "to": "13:15" }

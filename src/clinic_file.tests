@@ -9,7 +9,7 @@ fn refusal(part: Str, replacement: Str) -> Text {
 
 test "the example is read, with its defaults" {
   clinic = parse(example)
-  expect clinic.hours == Span { start: 510, end: 1020 }
+  expect clinic.hours == Span { start: 510, end: 960 }
   expect clinic.breaks == [Span { start: 630, end: 645 }, Span { start: 750, end: 795 }]
   expect clinic.step == 5 and clinic.weights == Weights { waiting: 1, idle: 1, overtime: 2 }
   expect clinic.visit_types.map(visit => visit.count) == [4, 10, 6]
@@ -26,15 +26,15 @@ test "a time needs hours and minutes" {
 }
 
 test "hours and breaks have to make sense" {
-  expect refusal("17:00", "08:30") == "the day has to end after it starts, but is 08:30-08:30"
+  expect refusal("16:00", "08:30") == "the day has to end after it starts, but is 08:30-08:30"
   expect refusal("13:15", "01:15") == "a break has to end after it starts, but is 12:30-01:15"
-  expect refusal("10:30", "08:00") == "the break 08:00-10:45 is outside the hours 08:30-17:00"
-  expect refusal("13:15", "17:05") == "the break 12:30-17:05 is outside the hours 08:30-17:00"
-  expect refusal("17:00", "5pm") == `"closes": must be a time from 00:00 to 24:00`
+  expect refusal("10:30", "08:00") == "the break 08:00-10:45 is outside the hours 08:30-16:00"
+  expect refusal("13:15", "16:05") == "the break 12:30-16:05 is outside the hours 08:30-16:00"
+  expect refusal("16:00", "5pm") == `"closes": must be a time from 00:00 to 24:00`
 }
 
 test "times and lengths have to be on the step" {
-  expect refusal("08:30", "08:32") == "08:32-17:00 doesn't fit step_minutes, which is 5"
+  expect refusal("08:30", "08:32") == "08:32-16:00 doesn't fit step_minutes, which is 5"
   expect refusal("10:45", "10:44") == "10:30-10:44 doesn't fit step_minutes, which is 5"
   expect refusal(`"slot_minutes": 10`, `"slot_minutes": 12`)
     == "a slot of 12 minutes doesn't fit step_minutes, which is 5"
@@ -42,8 +42,8 @@ test "times and lengths have to be on the step" {
 }
 
 test "the visits have to fit in the day" {
-  expect refusal(`"count": 4`, `"count": 8`) == "accepted"
-  expect refusal(`"count": 4`, `"count": 9`) == "the slots take 480 minutes, but the day has 450"
+  expect refusal(`"count": 4`, `"count": 6`) == "accepted"
+  expect refusal(`"count": 4`, `"count": 7`) == "the slots take 420 minutes, but the day has 390"
   expect parse(`{"opens": "9:00", "closes": "10:00", "visit_types": []}`) fails InvalidClinic {
     message: "there are no visits to book",
   }

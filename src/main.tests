@@ -113,7 +113,7 @@ test "a failure in Python exits with 3" with scenarios {
 }
 
 test "a mistake in the clinic's file exits with 1" with scenarios {
-  with_clinic(example.replace("17:00", "14:00"), () => {
+  with_clinic(example.replace("16:00", "14:00"), () => {
     expect run_command("clinic.json") == CommandResult {
       exit_code: 1,
       stderr: "spacing: the slots take 330 minutes, but the day has 270\n",
