@@ -15,3 +15,21 @@
 4. Both templates face the very same test days.
 5. The search never sees a test day.
 6. I'm only told to change templates if the new one scored better on the test days.
+
+## Other rules that a user would notice
+- Visit lengths are log-normal and independent of each other. Both templates meet the same callers:
+  the nth slot of a type gets that day's nth caller of that type.
+- Callers ring on time, and one clinician sees them in the order booked, never before their slot.
+- A no-show is known as its slot starts, and adds no waiting.
+- Time after the last slot has started isn't idle, so finishing early is rewarded.
+- The old template books the visit types in the file's order, from opening time. If that order can't
+  fit between the breaks, it gets one that does, with the longest slots tried first.
+- If 500,000 dead ends turn up no order that fits, the command says that it gave up, and exits with 1.
+- The old module tries each gap that's a multiple of the step, on the search days. The smaller gap
+  wins a tie.
+- Changing the number of test days changes neither template, and changing the number of search days
+  doesn't change the test days.
+- Breaks may overlap and be in any order. A day can't run past midnight.
+- A visit type may have a count of 0, but the day needs at least one visit. Two types can't share a
+  name, and an unknown field is refused.
+- A visit's mean is 1 to 1,440 minutes, and its spread 0 to 1,440.
