@@ -82,7 +82,7 @@ Start from [examples/clinic.json](examples/clinic.json).
 | `no_show_percent` | 0 | How often the caller doesn't turn up. |
 
 ## What's proved
-- A template has exactly the requested number of each visit type. No slot touches a minute of a
+- A template has exactly the requested number of each visit type. No slot takes a minute of a
   break or of closed time, and no minute is booked twice. These rules are checked on every template
   that Python or the search proposes, and it's proved that the check is exact and can't be skipped.
 - The totals that are compared come from playing both templates on test days with the same seed and

@@ -49,6 +49,17 @@ pub fn Trial.run(clinic: Frozen<Clinic>, plan: Plan) -> Trial {
     identical(result.clinic, clinic) and result.test_days == plan.test_days
   }
 
+  // The old template is the old module's, and the new one is the search's.
+  claim if succeeds {
+    any Sample.best_uniform(_) returned chosen {
+      chosen.template.slots == result.uniform.template.slots and chosen.gap == result.uniform_gap
+    }
+  }
+
+  claim if succeeds {
+    any search.improve(_, _, _) returned found { found.slots == result.shaped.template.slots }
+  }
+
   // Both templates face the same test days.
   claim if succeeds {
     was_tested(result.uniform, clinic, plan) and was_tested(result.shaped, clinic, plan)
