@@ -6,7 +6,9 @@ import cli
 import glue
 import io
 import system
+import ./clinic { Clinic }
 import ./clinic_file
+import ./old_module { OldModule }
 import ./packing
 import ./report
 import ./sample { DayCount }
@@ -23,6 +25,39 @@ data Options {
 
 Options is cli.Cli { clinic as "CLINIC" }
 
+// The trial is of the clinic in the file that was named, with just the options that were given.
+claim before Trial.run(clinic, plan) {
+  any cli.read<Options>(_, _, _, _, _) returned options {
+    was_read_from(options.clinic, clinic) and follows(plan, options)
+  }
+}
+
+// There's one trial. Running more until the new template won would be searching on the test days.
+claim before Trial.run(_, _) { Trial.run never called }
+claim never uses OldModule except [Trial.run]
+
+// What's printed is that trial's report.
+claim before io.write_stdout(output) {
+  any report.recommendation(trial) returned text {
+    output == text.bytes and any Trial.run(_, _) returned ran { identical(trial, ran) }
+  }
+}
+
+spec fn was_read_from(file: cli.File, clinic: Clinic) -> Bool {
+  any io.read(path, _) returned contents {
+    path == file.path() and any clinic_file.parse(source) returned parsed {
+      source == contents and identical(clinic, parsed)
+    }
+  }
+}
+
+spec fn follows(plan: Plan, options: Options) -> Bool {
+  plan.seed == options.seed
+    and plan.search_days == options.search_days
+    and plan.test_days == options.test_days
+    and plan.tries == options.tries
+}
+
 fn run(options: Options) -> Text {
   clinic = clinic_file.parse(io.read(options.clinic.path()))
   Options { seed, search_days, test_days, tries, .. } = options
@@ -35,6 +70,9 @@ fn report_error(exit_code: u8, message: Str) -> u8 {
 }
 
 fn main() -> u8 {
+  // It only reports success if the whole report was written.
+  claim if result == 0 { io.write_stdout returned _ }
+
   options = cli.read<Options>("spacing") catch e { return cli.report(e) }
   output = run(options) catch failure {
     return match failure {

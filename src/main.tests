@@ -94,6 +94,17 @@ test "a seed repeats its answer, and another seed has other days" with scenarios
   })
 }
 
+test "the options and their defaults choose the days that are invented" with scenarios {
+  (options, seed, search_days, test_days) =
+    each(("", 1, 400, 5000), ("--seed 9 --search-days 1234 --test-days 6789", 9, 1234, 6789))
+  with_clinic(overrunning, () => {
+    expect run_command("clinic.json --tries 0 {options}").exit_code == 0
+  })
+
+  expect Days.invent.calls.map(call => (call.args.seed, call.args.first, call.args.count))
+    == [(seed, -search_days, search_days), (seed, 0, test_days)]
+}
+
 test "slots that can't fit between the breaks exit with 1" with scenarios {
   breaks = `"breaks": [{"from": "9:35", "to": "10:25"}], "visit_types"`
   with_clinic(overrunning.replace(`"visit_types"`, breaks), () => {

@@ -30,6 +30,10 @@ pub fn Sample.invent(clinic: Frozen<Clinic>, numbers: DayNumbers) -> Sample {
     seed == numbers.seed and first == numbers.first and count == numbers.count
   }
 
+  claim before Days.invent(sessions, visit_types, _, _, _) {
+    sessions == clinic.sessions() and identical(visit_types, clinic.visit_types)
+  }
+
   DayNumbers { seed, first, count } = numbers
   days = Days.invent(clinic.sessions(), clinic.visit_types, seed, first, count)
   Sample { clinic, numbers, days }
@@ -43,6 +47,21 @@ pub fn Sample.play(self, template: Template) -> Totals {
 
 pub fn Sample.best_uniform(self) -> Uniform {
   claim if succeeds { identical(result.template.clinic, @clinic) }
+
+  // The old module gets a fair chance: the clinic's own step and weights, and its choice is kept.
+  claim before Days.best_uniform_gap(_, order, step, weights) {
+    step == @clinic.step
+      and weights == @clinic.weights
+      and any packing.fitting_order(clinic, _) returned fitted {
+        identical(clinic, @clinic.value) and order == fitted
+      }
+  }
+
+  claim if succeeds {
+    any Days.best_uniform_gap(_, _, _, _) returned chosen {
+      result.gap == chosen.gap and result.template.slots == chosen.slots
+    }
+  }
 
   order = packing.fitting_order(@clinic)
   spacing = @days.best_uniform_gap(order, @clinic.step, @clinic.weights)

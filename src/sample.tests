@@ -50,6 +50,15 @@ test "the old module's gap follows the clinic's weights" {
   expect sample.best_uniform().gap == gap
 }
 
+test "the old module tries every gap that's a multiple of the clinic's step" {
+  // The best gap is the one that's nearest to the first visit's overrun, and the smaller in a tie.
+  (step, overrun, gap) = each((1, 1, 1), (1, 7, 7), (1, 38, 38), (2, 3, 2), (5, 7, 5), (10, 7, 10))
+  clinic = small_clinic([VisitType { ..visits(2, 10), mean_minutes: F64(10 + overrun) }])
+  numbers = DayNumbers { seed: 1, first: 0, count: 1 }
+  sample = Sample.invent(Frozen.of(Clinic { ..clinic.value, step, breaks: [] }), numbers)
+  expect sample.best_uniform().gap == gap
+}
+
 test "a template from Python that breaks a rule is refused" {
   Days.best_uniform_gap.answer_next(Spacing { gap: 0, slots: slots_at([(0, 60), (0, 100)]) })
   expect sample_of(visits(2, 30), 0, 1).best_uniform() fails BrokenTemplate {}

@@ -10,10 +10,16 @@ pub data Plan { seed: Int, search_days: DayCount, test_days: DayCount, tries: Si
 
 // Search days have negative numbers and test days don't, so neither count changes the other's days.
 fn Plan.search_numbers(self) -> DayNumbers {
+  claim result.seed == @seed and result.count == @search_days
+
   DayNumbers { seed: @seed, first: -@search_days, count: @search_days }
 }
 
-fn Plan.test_numbers(self) -> DayNumbers { DayNumbers { seed: @seed, first: 0, count: @test_days } }
+fn Plan.test_numbers(self) -> DayNumbers {
+  claim result.seed == @seed and result.count == @test_days
+
+  DayNumbers { seed: @seed, first: 0, count: @test_days }
+}
 
 spec fn has_day(numbers: DayNumbers, day: Int) -> Bool {
   numbers.first <= day < numbers.first + numbers.count
@@ -21,6 +27,11 @@ spec fn has_day(numbers: DayNumbers, day: Int) -> Bool {
 
 pub proof fn no_test_day_is_a_search_day(plan: Plan, day: Int) {
   claim not (has_day(plan.search_numbers(), day) and has_day(plan.test_numbers(), day))
+}
+
+pub proof fn neither_count_changes_the_other_days(plan: Plan, count: DayCount) {
+  claim Plan { ..plan, search_days: count }.test_numbers() == plan.test_numbers()
+  claim Plan { ..plan, test_days: count }.search_numbers() == plan.search_numbers()
 }
 
 // A template, and how it did on the test days.
@@ -73,6 +84,13 @@ pub fn Trial.run(clinic: Frozen<Clinic>, plan: Plan) -> Trial {
       or (numbers == plan.test_numbers() and search.improve returned _)
   }
 
+  // The search starts from the old template, and gets all of its tries.
+  claim before search.improve(_, start, tries) {
+    tries == plan.tries
+      and any Sample.best_uniform(_) returned chosen { start.slots == chosen.template.slots }
+  }
+
+  claim before Sample.invent(invented_for, _) { identical(invented_for, clinic) }
   claim search.improve.calls.size <= 1
   claim never uses Days.invent except [Sample.invent]
 
