@@ -1,5 +1,5 @@
 import ./clinic { VisitType }
-import ./fixtures { small_clinic, visits }
+import ./fixtures { small_clinic, template_at, visits }
 
 fn unsteady_clinic() -> Frozen<Clinic> {
   small_clinic([
@@ -41,4 +41,44 @@ test "the test days have no say in either template" {
   many = Trial.run(unsteady_clinic(), plan_with(1, 10))
   expect few.uniform.template.slots == many.uniform.template.slots
   expect few.shaped.template.slots == many.shaped.template.slots
+}
+
+// These visits are so long and unsteady that a day's totals, in seconds, tell it from any other.
+fn telltale_template() -> Template {
+  clinic =
+    small_clinic([VisitType { ..visits(6, 5), mean_minutes: 1440.0, spread_minutes: 1440.0 }])
+  template_at(clinic, [(0, 60), (0, 65), (0, 70), (0, 75), (0, 80), (0, 85)])
+}
+
+fn totals_on(template: Template, numbers: DayNumbers) -> Totals {
+  Sample.invent(template.clinic, numbers).play(template)
+}
+
+test "at full size, no day is met twice, and every day is played once" {
+  template = telltale_template()
+  plan = Plan { seed: 1, search_days: 400, test_days: 5000, tries: 0 }
+  var met = Set<(Size, Size)>()
+  for numbers in [plan.search_numbers(), plan.test_numbers()] {
+    var waiting = 0, overtime = 0
+    for first in numbers.first..numbers.first + numbers.count {
+      day = totals_on(template, DayNumbers { ..numbers, first, count: 1 })
+      expect met.add((day.waiting, day.overtime))
+      waiting += day.waiting
+      overtime += day.overtime
+    }
+
+    whole = totals_on(template, numbers)
+    expect (whole.waiting, whole.overtime) == (waiting, overtime)
+  }
+}
+
+test "no two seeds share a day" {
+  template = telltale_template()
+  var met = Set<(Size, Size)>()
+  for seed in [0, 1, -1, 2, 11, (1 << 32) + 1, Int.min_value(), Int.max_value()] {
+    for first in -20..20 {
+      day = totals_on(template, DayNumbers { seed, first, count: 1 })
+      expect met.add((day.waiting, day.overtime))
+    }
+  }
 }

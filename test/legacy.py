@@ -97,6 +97,12 @@ class InventedDays(unittest.TestCase):
         for seed, number in [(1, 13), (2, 12), (-1, 12), (11, 2), (12, 1)]:
             self.assertNotEqual(telehealth.invent_day(self.clinic, seed, number), day)
 
+    def test_no_search_day_has_a_run_of_callers_from_a_test_day(self):
+        clinic = Clinic([(0, 600)], [VisitType(10, 20, 1440, 1440, 0)])
+        days = [telehealth.invent_day(clinic, 1, number) for number in range(-5000, 5000)]
+        runs = [tuple(day[at : at + 3]) for day in days for at in range(8)]
+        self.assertEqual(len(set(runs)), len(runs))
+
     def test_visits_have_the_mean_spread_and_no_shows_that_were_asked_for(self):
         lengths = [each for n in range(5000) for each in telehealth.invent_day(self.clinic, 1, n)]
         minutes = [length / 60 for length in lengths if length is not None]
