@@ -1,0 +1,162 @@
+#!/usr/bin/env python3
+"""Runs the built program, $PROGRAM, at full size, and works out its report's figures another way.
+
+The model shares only invent_day with the program. It reads the clinic's file, finds the old
+template and plays the days by itself.
+"""
+
+import itertools
+import json
+import os
+import pathlib
+import re
+import subprocess
+import sys
+import textwrap
+import unittest
+
+PROJECT = pathlib.Path(__file__).resolve().parent.parent
+sys.path.insert(0, str(PROJECT / "legacy"))
+
+import telehealth
+
+
+def minute_at(clock):
+    hours, minutes = clock.split(":")
+    return int(hours) * 60 + int(minutes)
+
+
+class Model:
+    """A clinic, as its file describes it. A template is a list of (start, name)."""
+
+    def __init__(self, clinic):
+        self.step = clinic.get("step_minutes", 5)
+        self.weights = {"waiting": 1, "idle": 1, "overtime": 2, **clinic.get("weights", {})}
+        self.visits = [each for each in clinic["visit_types"] for _ in range(each["count"])]
+        self.working = set(range(minute_at(clinic["opens"]), minute_at(clinic["closes"])))
+        for pause in clinic["breaks"]:
+            self.working -= set(range(minute_at(pause["from"]), minute_at(pause["to"])))
+        is_working = (second // 60 in self.working for second in range(86400))
+        self.running_total = list(itertools.accumulate(is_working, initial=0))
+
+    def working_seconds_before(self, second):
+        return self.running_total[min(second, 86400)]
+
+    def invent(self, seed, numbers):
+        """Returns each day as a list of (name, seconds), with None for a no-show's seconds."""
+        fields = ["slot_minutes", "mean_minutes", "spread_minutes", "no_show_percent"]
+        types = [telehealth.VisitType(1, *(each.get(f, 0) for f in fields)) for each in self.visits]
+        clinic = telehealth.Clinic([], types)
+        names = [each["name"] for each in self.visits]
+        return [list(zip(names, telehealth.invent_day(clinic, seed, n))) for n in numbers]
+
+    def play(self, template, days):
+        """Returns the seconds for each row of the report, by measuring each call against the hours."""
+        before = self.working_seconds_before
+        last_start = template[-1][0] * 60
+        totals = dict(waiting=0, idle=before(last_start) * len(days), overtime=0)
+        for day in days:
+            callers, ended = {}, 0
+            for name, length in day:
+                callers.setdefault(name, []).append(length)
+            for start, name in template:
+                length = callers[name].pop(0)
+                if length is None:
+                    continue
+                began = max(ended, start * 60)
+                ended = began + length
+                totals["waiting"] += began - start * 60
+                totals["idle"] -= before(min(ended, last_start)) - before(min(began, last_start))
+                totals["overtime"] += length - (before(ended) - before(began))
+        return {**totals, "score": sum(self.weights[row] * totals[row] for row in totals)}
+
+    def uniform(self, gap):
+        """Returns the visits in the file's order with this gap, or None if they don't fit."""
+        template, start = [], 0
+        for visit in self.visits:
+            while not self.working.issuperset(range(start, start + visit["slot_minutes"])):
+                start += 1
+                if start >= 1440:
+                    return None
+            template.append((start, visit["name"]))
+            start += visit["slot_minutes"] + gap
+        return template
+
+    def best_gap(self, days):
+        gaps = [gap for gap in range(0, 1440, self.step) if self.uniform(gap)]
+        return min(gaps, key=lambda gap: self.play(self.uniform(gap), days)["score"])
+
+
+def visit_type(name, count, slot, mean, spread, no_shows):
+    lengths = dict(slot_minutes=slot, mean_minutes=mean, spread_minutes=spread)
+    return dict(name=name, count=count, no_show_percent=no_shows, **lengths)
+
+
+# No number here is round or a default. The breaks are out of order, overlap, and end the day.
+AWKWARD = {
+    "opens": "07:53",
+    "closes": "13:11",
+    "step_minutes": 1,
+    "breaks": [
+        {"from": "10:09", "to": "10:31"},
+        {"from": "13:02", "to": "13:11"},
+        {"from": "09:58", "to": "10:14"},
+    ],
+    "weights": {"waiting": 7, "idle": 3, "overtime": 5},
+    "visit_types": [
+        visit_type("Long visit", 3, 27, 29.5, 13.75, 12.5),
+        visit_type("Unbooked", 0, 9, 9, 1, 0),
+        visit_type("Short", 9, 11, 13.25, 4.5, 3.5),
+    ],
+}
+
+
+class Reports(unittest.TestCase):
+    def checked_report(self, clinic, **options):
+        """Runs the program, checks its report against the model, and returns it."""
+        pathlib.Path("clinic.json").write_text(json.dumps(clinic))
+        flags = [f"--{name.replace('_', '-')}={value}" for name, value in options.items()]
+        report = subprocess.check_output([os.environ["PROGRAM"], "clinic.json", *flags], text=True)
+        verdict, timetable, table, _ = report.split("\n\n")
+        entries = [(minute_at(line[:5]), line[13:]) for line in timetable.splitlines()]
+        shown = [(start, name) for start, name in entries if name != "(break)"]
+        heading, *rows = [re.split("  +", line) for line in table.splitlines()]
+
+        plan = {"seed": 1, "search_days": 400, "test_days": 5000, **options}
+        model = Model(clinic)
+        gap = model.best_gap(model.invent(plan["seed"], range(-plan["search_days"], 0)))
+        test_days = model.invent(plan["seed"], range(plan["test_days"]))
+
+        def check_column(column, totals):
+            self.assertEqual(
+                {row[0].lower(): row[column] for row in rows},
+                {row: f"{seconds / 60 / len(test_days):.1f}" for row, seconds in totals.items()},
+            )
+
+        self.assertIn(f" on {len(test_days):,} test days ", verdict)
+        self.assertEqual(heading[1], f"Old ({gap}-minute gaps)" if gap else "Old (no gaps)")
+        old = model.play(model.uniform(gap), test_days)
+        check_column(1, old)
+        if verdict.startswith("Use the new template."):
+            new = model.play(shown, test_days)
+            check_column(2, new)
+            self.assertLess(new["score"], old["score"])
+        else:
+            self.assertEqual(shown, model.uniform(gap))
+        return report
+
+    def test_the_example_prints_what_the_readme_shows(self):
+        report = self.checked_report(json.loads((PROJECT / "examples/clinic.json").read_text()))
+        self.assertIn(textwrap.indent(report, "    "), (PROJECT / "README.md").read_text())
+
+    def test_an_awkward_clinic_with_more_days_than_the_defaults(self):
+        report = self.checked_report(AWKWARD, seed=-7, search_days=1201, test_days=12345, tries=500)
+        self.assertTrue(report.startswith("Use the new template."), report)
+
+    def test_a_template_that_only_suits_its_search_day_isnt_shown(self):
+        report = self.checked_report(AWKWARD, seed=2, search_days=1)
+        self.assertTrue(report.startswith("Keep the old template."), report)
+
+
+if __name__ == "__main__":
+    unittest.main()
