@@ -1,3 +1,4 @@
+import ./clinic { Clinic, Length }
 import ./fixtures { slots_at, small_clinic, template_at, visits }
 import ./packing
 
@@ -59,4 +60,48 @@ test "a move is only refused if its order can't fit" (seed: u8) {
     template = moved else continue
     expect template.slots.map(slot => slot.kind) == order
   }
+}
+
+// Twelve slots of one step each, on both sides of the break.
+fn long_template(step: Length) -> Template {
+  clinic = Frozen.of(Clinic { ..small_clinic([visits(12, step)]).value, step })
+  template_at(clinic, List.filled_by(12, at => (0, at * 10 + if at < 5 { 70 } else { 110 })))
+}
+
+test "any block that has room moves by just its shift, and nothing else moves" (seed: u8) {
+  var template = long_template(1), rng = random.new(seed)
+  for _ in 0..10 {
+    template = apply(template, random_move(template, edit rng)) else template
+  }
+
+  for last in 0..12 {
+    for first in 0..=last {
+      for minutes in [-45, -7, -1, 1, 7, 45] {
+        var slots = copy template.slots
+        for edit slot in slots[first..=last] { slot.start += minutes }
+        if Template.of(template.clinic, slots) is none { continue }
+        expect apply(template, :shift(block(first, last), minutes))?.slots == slots
+      }
+    }
+  }
+}
+
+test "every block is shifted both ways by the clinic's step, and reordered" {
+  step: Length = each(1, 5, 10)
+  template = long_template(step)
+  var rng = random.new(1)
+  drawn = List.filled_by(10_000, _ => random_move(template, edit rng))
+  for last in 0..12 {
+    for first in 0..=last {
+      whole = block(first, last)
+      expect drawn.has(:shift(whole, step)) and drawn.has(:shift(whole, -step))
+      if first == last { continue }
+      expect drawn.has(:swap_ends(whole))
+      expect drawn.any(move => move is :rotate(part, _) and part == whole)
+    }
+  }
+
+  shifts = drawn.filter_map(move => if move is :shift(_, minutes) { minutes } else { none })
+  expect shifts.all(minutes => minutes != 0 and minutes % step == 0)
+  expect shifts.any(minutes => minutes > step) and shifts.any(minutes => minutes < -step)
 }

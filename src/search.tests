@@ -57,3 +57,11 @@ test "a template that can't be beaten is kept" {
   start = template_at(sample.clinic, [(0, 60), (0, 90)])
   expect improve(sample, start, each(0, 1, 200)).slots == start.slots
 }
+
+test "the search shifts a whole block in one try" {
+  // No shift is long enough for one of these slots to push the other.
+  sample = sample_of([visits(2, 5)], 1)
+  start = template_at(sample.clinic, [(0, 90), (0, 200)])
+  found = List.filled_by(100, seed => improve(sample_of([visits(2, 5)], 1, seed), start, 1).slots)
+  expect found.has(slots_at([(0, 85), (0, 195)]))
+}
