@@ -1,9 +1,9 @@
 // Words what the command prints.
 
 import unicode
-import ./clinic { Span }
+import ./clinic { Clinic, Span }
 import ./sample { score }
-import ./template { Template }
+import ./template { Slot, Template }
 import ./trial { Trial }
 
 // Says which template to use, shows it, and compares the two.
@@ -18,6 +18,15 @@ pub fn recommendation(trial: Trial) -> Text {
       shown.slots == trial.uniform.template.slots
     }
   }
+
+  // The advice that the report opens with agrees with that timetable.
+  claim if trial.is_shaped_better() {
+    result.starts_with("Use the new template.")
+  } else {
+    result.starts_with("Keep the old template.")
+  }
+
+  claim any timetable(_) returned lines { result.contains(lines) }
 
   days = "{trial.test_days.with_noun("test day", "test days")} that the search never saw"
   advice = if trial.is_shaped_better() {
@@ -56,15 +65,43 @@ fn row(trial: Trial, label: Str, uniform_seconds: i128, shaped_seconds: i128) ->
   [label, averages[0].to_fixed(1), averages[1].to_fixed(1)]
 }
 
-// Returns a line for each slot and each break, in order of time.
-fn timetable(template: Template) -> Text {
-  clinic = template.clinic
-  var entries = clinic.breaks.map(pause => (pause, "(break)"))
-  for slot in template.slots {
-    span = Span { start: slot.start, end: slot.end(clinic) }
-    entries.push((span, clinic.visit_types[slot.kind].name))
+// A line of the timetable.
+data Entry { span: Span, label: Text }
+
+spec fn shows(entry: Entry, clinic: Clinic, slot: Slot) -> Bool {
+  clinic.visit_types.get(slot.kind) is some(visit)
+    and entry.span.start == slot.start
+    and entry.span.end == slot.start + visit.slot_minutes
+    and entry.label == visit.name
+}
+
+// Returns an entry for each slot and each break, in order of time.
+fn entries_of(template: Template) -> List<Entry> {
+  claim result.size == template.slots.size + template.clinic.breaks.size
+  claim every slot in template.slots {
+    any entry in result { shows(entry, template.clinic, slot) }
   }
 
-  entries.sort_by(((span, _)) => span.start)
-  unicode.format_table(entries.map(((span, label)) => ["{span}", label]), [])
+  claim every entry in result {
+    (entry.label == "(break)" and template.clinic.breaks.has(entry.span))
+      or any slot in template.slots { shows(entry, template.clinic, slot) }
+  }
+
+  claim every at in 1..result.size { result[at - 1].span.start <= result[at].span.start }
+
+  clinic = template.clinic
+  var entries = clinic.breaks.map(span => Entry { span, label: "(break)" })
+  for slot in template.slots {
+    span = Span { start: slot.start, end: slot.end(clinic) }
+    entries.push(Entry { span, label: clinic.visit_types[slot.kind].name })
+  }
+
+  entries.sort_by(entry => entry.span.start)
+  entries
+}
+
+fn timetable(template: Template) -> Text {
+  claim before entries_of(shown) { identical(shown, template) }
+
+  unicode.format_table(entries_of(template).map(entry => ["{entry.span}", entry.label]), [])
 }
