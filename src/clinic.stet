@@ -37,10 +37,36 @@ pub data Clinic {
   weights: Weights,
 }
 
+spec fn covers(spans: [Span], minute: Int) -> Bool {
+  any span in spans { span.start <= minute < span.end }
+}
+
+pub spec fn Clinic.has_breaks_within_hours(self) -> Bool {
+  every pause in @breaks { @hours.start <= pause.start and pause.end <= @hours.end }
+}
+
 // Returns the stretches of work between the breaks, in order.
 pub fn Clinic.sessions(self) -> List<Span> {
+  // They're all that Python knows of the hours, so idle time and overtime depend on them.
+  claim if @has_breaks_within_hours() {
+    every minute: Int {
+      covers(result, minute)
+        == (@hours.start <= minute < @hours.end and not covers(@breaks, minute))
+    }
+  }
+
+  claim every at in 1..result.size { result[at - 1].end < result[at].start }
+
   var sessions = List<Span>(), start = @hours.start
-  for pause in @breaks.sorted_by(pause => pause.start) {
+  pauses = @breaks.sorted_by(pause => pause.start)
+  for at, pause in pauses {
+    invariant @hours.start <= start and every done in pauses[..at] { done.end <= start }
+    invariant every minute: Int {
+      covers(sessions, minute) == (@hours.start <= minute < start and not covers(pauses, minute))
+    }
+
+    invariant if @has_breaks_within_hours() { start <= @hours.end }
+
     if start < pause.start { sessions.push(Span { start, end: pause.start }) }
     start = max(start, pause.end)
   }

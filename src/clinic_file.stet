@@ -86,7 +86,29 @@ fn check_visits(clinic: Clinic) {
   }
 }
 
+spec fn is_between(span: Span, from: ClockTime, to: ClockTime) -> Bool {
+  span.start == from.minute and span.end == to.minute
+}
+
+spec fn describes(file: ClinicFile, clinic: Clinic) -> Bool {
+  is_between(clinic.hours, file.opens, file.closes)
+    and clinic.step == file.step_minutes
+    and identical(clinic.visit_types, file.visit_types)
+    and clinic.weights == file.weights
+    and clinic.breaks.size == file.breaks.size
+    and every at, pause in file.breaks { is_between(clinic.breaks[at], pause.from, pause.to) }
+}
+
 pub fn parse(source: [u8]) -> Clinic {
+  // Templates are checked against the result, so it mustn't lose or change a break or a count.
+  claim if succeeds {
+    any json.decode_strict<ClinicFile>(decoded) returned file {
+      decoded == source and describes(file, result)
+    }
+  }
+
+  claim if succeeds { result.has_breaks_within_hours() }
+
   file = json.decode_strict<ClinicFile>(source) catch e { fail InvalidClinic { message: "{e}" } }
   clinic = Clinic {
     hours: span_between(file.opens, file.closes, "the day"),
