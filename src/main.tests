@@ -1,7 +1,7 @@
 // These tests run the real main on a simulated machine.
 import json
 import server/scenarios { CommandResult, run_command }
-import ./old_module { Days, Totals }
+import ./old_module { Days, Spacing, Totals }
 
 const example: Str = embed "../examples/clinic.json"
 
@@ -120,6 +120,24 @@ test "a failure in Python exits with 3" with scenarios {
   with_clinic(overrunning, () => {
     expect run_command("clinic.json")
       == CommandResult { exit_code: 3, stderr: "spacing: the Python module failed: oops\n" }
+  })
+}
+
+test "a template from Python that breaks a rule exits with 3, and isn't printed" with scenarios {
+  Days.best_uniform_gap.answer_next(Spacing { gap: 0, slots: [] })
+  with_clinic(overrunning, () => {
+    expect run_command("clinic.json") == CommandResult {
+      exit_code: 3,
+      stderr: "spacing: the Python module's template breaks a rule\n",
+    }
+  })
+}
+
+test "a report that can't be written exits with 2" with scenarios {
+  Stdout.write_unbuffered.answer_next(:failed(:full))
+  with_clinic(overrunning, () => {
+    run = run_command("clinic.json --test-days 1 --tries 0")
+    expect run.exit_code == 2 and run.stderr.starts_with("spacing: the output is incomplete: ")
   })
 }
 

@@ -43,3 +43,10 @@ for every in [1, 2]:
 lengths = [*range(2, 76, 2), 20]
 result = run([visit_type(f"type{at}", each) for at, each in enumerate(lengths)], range(119, 1440, 120))
 assert result.returncode == 1 and "gave up" in result.stderr, result
+
+# With three such sessions, it takes about 336,000 dead ends to rule out every order. That's within
+# the limit, so the program has to see it through.
+lengths = [*range(2, 38, 2), 14]
+visit_types = [visit_type(f"type{at}", each) for at, each in enumerate(lengths)]
+result = run(visit_types, [119, 239, *range(359, 1440)])
+assert result.returncode == 1 and "no order of the slots fits" in result.stderr, result
