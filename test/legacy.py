@@ -1,6 +1,7 @@
 #!/usr/bin/env python3
 """Tests the old Python module by itself."""
 
+import math
 import pathlib
 import random
 import statistics
@@ -109,6 +110,17 @@ class InventedDays(unittest.TestCase):
         self.assertAlmostEqual(len(minutes) / len(lengths), 0.75, delta=0.01)
         self.assertAlmostEqual(statistics.fmean(minutes), 18, delta=0.2)
         self.assertAlmostEqual(statistics.pstdev(minutes), 9, delta=0.2)
+
+    def test_lengths_are_log_normal_and_independent(self):
+        clinic = Clinic([(0, 600)], [VisitType(2, 20, 18, 9, 0), VisitType(1, 20, 18, 9, 0)])
+        days = [telehealth.invent_day(clinic, 1, number) for number in range(10_000)]
+        first, second, third = ([math.log(length) for length in each] for each in zip(*days))
+        for other in [second, third]:
+            self.assertAlmostEqual(statistics.correlation(first, other), 0, delta=0.04)
+
+        normal = statistics.NormalDist.from_samples(first)
+        for found, expected in zip(statistics.quantiles(first, n=50), normal.quantiles(50)):
+            self.assertAlmostEqual(found, expected, delta=0.04)
 
 
 class UniformGaps(unittest.TestCase):
