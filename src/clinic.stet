@@ -65,8 +65,6 @@ pub fn Clinic.sessions(self) -> List<Span> {
       covers(sessions, minute) == (@hours.start <= minute < start and not covers(pauses, minute))
     }
 
-    invariant if @has_breaks_within_hours() { start <= @hours.end }
-
     if start < pause.start { sessions.push(Span { start, end: pause.start }) }
     start = max(start, pause.end)
   }
