@@ -82,6 +82,7 @@ fn entries_of(template: Template) -> List<Entry> {
     any entry in result { shows(entry, template.clinic, slot) }
   }
 
+  claim every span in template.clinic.breaks { result.has(Entry { span, label: "(break)" }) }
   claim every entry in result {
     (entry.label == "(break)" and template.clinic.breaks.has(entry.span))
       or any slot in template.slots { shows(entry, template.clinic, slot) }
