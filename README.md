@@ -64,7 +64,8 @@ The time taken grows with slots x search days x tries. All days are kept in memo
 bytes for each visit.
 
 It exits with 0 whichever template wins, 1 if the clinic's file is wrong or its slots can't be
-fitted, 2 for a wrong option or a file that can't be read, and 3 if the Python module fails.
+fitted, 2 for a wrong option, a file that can't be read or a report that can't be written, and 3 if
+the Python module fails.
 
 ## The clinic's file
 Start from [examples/clinic.json](examples/clinic.json).
@@ -82,18 +83,36 @@ Start from [examples/clinic.json](examples/clinic.json).
 | `no_show_percent` | 0 | How often the caller doesn't turn up. |
 
 ## What's proved
+The proofs stop where Python starts. They cover what it's asked and what's done with its answers,
+but not the answers themselves. Nor do they say that a run succeeds.
+
 - A template has exactly the requested number of each visit type. No slot takes a minute of a
-  break or of closed time, and no minute is booked twice. These rules are checked on every template
-  that Python or the search proposes, and it's proved that the check is exact and can't be skipped.
+  break or of closed time, and no minute is booked twice. These rules are checked at run time, on
+  every template that Python or the search proposes, and it's proved that the check is exact and
+  can't be skipped.
+- A run has at most one trial. It uses the hours, breaks, step, visit types and weights that were
+  decoded from the file, and just the seed, numbers of days and tries that the options give.
+- Python is given those same visit types, step and weights. The working time that it's given is
+  exactly the open minutes that no break covers.
+- The search starts from the old template, and returns one that scored at least as well on the
+  search days as any that it played, including the old one.
 - The totals that are compared come from playing both templates on test days with the same seed and
   day numbers. No test day has the number of a search day, and none is invented until the search
-  has finished.
-- The timetable that goes into the report is the new one if its weighted score on the test days is
-  strictly lower, and otherwise the old one.
+  has finished. That different numbers give different days is only tested.
+- The report says to use the new template, and has its timetable, if its weighted score on the test
+  days is strictly lower. Otherwise it says to keep the old one, and has that timetable.
+- The timetable's entries are in order of time. Every slot and every break has one, with the right
+  times and name, and nothing else does. Turning them into lines of text is only tested.
 
 ## What's only tested
-- All of the Python: inventing a day from its seed and number, the uniform gaps, and the day player,
-  which is compared with a minute-by-minute model. So is what's passed to it about the clinic.
-- Reading the clinic's file, and the report's words, times and figures.
+- Inventing days: lengths are log-normal and independent, with the mean, spread and no-shows that
+  were asked for, and no two of a default run's 5,400 days are alike when visits vary widely.
+- The day player, which is compared with a minute-by-minute model, and that it plays every day once.
+- The old module's gap and the report's figures. test/figures.py works them out again for three
+  full-sized runs, including the one above, with a model that shares only the invented days.
+- Decoding the clinic's file and the options, their defaults, the refusals and exit codes, and the
+  rest of the report's words.
+- That the search shifts blocks of every size both ways by the clinic's step, and reorders them, and
+  that a block with room to move disturbs no other slot.
 - That a day which can be booked is booked, and that the search finds good templates. On small
   days, both are compared with trying every possibility.
