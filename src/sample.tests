@@ -59,6 +59,16 @@ test "the old module tries every gap that's a multiple of the clinic's step" {
   expect sample.best_uniform().gap == gap
 }
 
+test "the old module's gap is the best over all of the days" {
+  // These visits vary so much that leaving some days out would move the best gap.
+  small = small_clinic([VisitType { ..visits(2, 10), mean_minutes: 100.0, spread_minutes: 100.0 }])
+  clinic =
+    Frozen.of(Clinic { ..small.value, step: 1, breaks: [], weights: Weights { overtime: 0 } })
+  sample = Sample.invent(clinic, DayNumbers { seed: each(1..=5), first: -1500, count: 1500 })
+  scores = List.filled_by(161, gap => score(play_at(sample, [60, 70 + gap]), clinic.weights))
+  expect scores.find_min_by(points => points) == sample.best_uniform().gap
+}
+
 test "a template from Python that breaks a rule is refused" {
   Days.best_uniform_gap.answer_next(Spacing { gap: 0, slots: slots_at([(0, 60), (0, 100)]) })
   expect sample_of(visits(2, 30), 0, 1).best_uniform() fails BrokenTemplate {}
