@@ -58,3 +58,10 @@ test "a mistake in a visit type is pointed out" {
   expect refusal("no_show_percent", "no_shows")
     == `"visit_types[0]": line 9: the name at column 104 isn't allowed here`
 }
+
+test "a name that would print as another, as a break or as nothing is refused" {
+  expect refusal("Refill", "Follow-up ") == `two visit types are named "Follow-up"`
+  expect refusal("Refill", "(break)") == `"visit_types[2].name": can't be (break)`
+  expect refusal("Refill", `\u200e`) == `"visit_types[2].name": can't be blank`
+  expect refusal("Refill", "follow-up") == "accepted"
+}
