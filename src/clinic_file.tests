@@ -65,3 +65,49 @@ test "a name that would print as another, as a break or as nothing is refused" {
   expect refusal("Refill", `\u200e`) == `"visit_types[2].name": can't be blank`
   expect refusal("Refill", "follow-up") == "accepted"
 }
+
+// Parts of a name, and what a reader sees of each in the timetable.
+table Piece   | typed: Str | seen: Str {
+  letter      | "e"        | "e"
+  capital     | "E"        | "E"
+  accented    | "\u{e9}"   | "\u{e9}"
+  with_accent | "e\u{301}" | "\u{e9}"
+  break_word  | "(break)"  | "(break)"
+  space       | " "        | " "
+  no_break    | "\u{a0}"   | " "
+  zero_width  | "\u{200b}" | ""
+  direction   | "\u{200e}" | ""
+  soft_hyphen | "\u{ad}"   | ""
+  bell        | "\u{7}"    | "\u{fffd}"
+  override    | "\u{202e}" | "\u{fffd}"
+}
+
+// Returns each name of one piece or two, as it's typed and as it's seen.
+fn short_names() -> List<(Text, Text)> {
+  var names = List<(Text, Text)>()
+  for first in Piece.all {
+    names.push((first.typed, first.seen.trim()))
+    for second in Piece.all {
+      names.push((first.typed + second.typed, (first.seen + second.seen).trim()))
+    }
+  }
+
+  names
+}
+
+fn is_accepted(names: [Text]) -> Bool {
+  lengths = `"count": 1, "slot_minutes": 5, "mean_minutes": 5, "spread_minutes": 0`
+  visits = names.map(name => "\{\"name\": {json.encode(name)}, {lengths}}")
+  hours = `"opens": "9:00", "closes": "10:00"`
+  _ = parse("\{{hours}, \"visit_types\": [{visits.join(",")}]}") catch _ { return false }
+  true
+}
+
+test "names are accepted just when a reader can tell them apart, and from a break" {
+  names = short_names()
+  (one, one_seen) = names[each(0..names.size)]
+  for (other, other_seen) in names {
+    can_be_told_apart = Set.of([one_seen, other_seen, "(break)", ""]).size == 4
+    expect (other, is_accepted([one, other])) == (other, can_be_told_apart)
+  }
+}
