@@ -30,6 +30,8 @@
 - Changing the number of test days changes neither template, and changing the number of search days
   doesn't change the test days.
 - Breaks may overlap and be in any order. A day can't run past midnight.
-- A visit type may have a count of 0, but the day needs at least one visit. Two types can't share a
-  name, and an unknown field is refused.
+- A visit type may have a count of 0, but the day needs at least one visit. An unknown field is
+  refused.
+- A type's name can't print as another's, as "(break)" or as nothing. Extra spaces and invisible
+  characters don't make a name different, but capitals do.
 - A visit's mean is 1 to 1,440 minutes, and its spread 0 to 1,440.

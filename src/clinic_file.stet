@@ -1,7 +1,7 @@
 // Reads the JSON file that describes a clinic, and refuses one that makes no sense.
 
 import json { Json }
-import ./clinic { Clinic, Length, Minute, Span, VisitType, Weights, clock }
+import ./clinic { Clinic, Length, Minute, Span, VisitType, Weights, as_seen, clock }
 
 pub data InvalidClinic { message: Text }
 
@@ -70,8 +70,9 @@ fn check_step(clinic: Clinic) {
 fn check_visits(clinic: Clinic) {
   var names = Set<Text>()
   for visit in clinic.visit_types {
-    if not names.add(visit.name) {
-      fail InvalidClinic { message: "two visit types are named \"{visit.name}\"" }
+    name = as_seen(visit.name)
+    if not names.add(name) {
+      fail InvalidClinic { message: "two visit types are named \"{name}\"" }
     }
   }
 

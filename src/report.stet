@@ -1,7 +1,7 @@
 // Words what the command prints.
 
 import unicode
-import ./clinic { Clinic, Span }
+import ./clinic { Clinic, Span, break_label }
 import ./sample { score }
 import ./template { Slot, Template }
 import ./trial { Trial }
@@ -82,16 +82,16 @@ fn entries_of(template: Template) -> List<Entry> {
     any entry in result { shows(entry, template.clinic, slot) }
   }
 
-  claim every span in template.clinic.breaks { result.has(Entry { span, label: "(break)" }) }
+  claim every span in template.clinic.breaks { result.has(Entry { span, label: break_label }) }
   claim every entry in result {
-    (entry.label == "(break)" and template.clinic.breaks.has(entry.span))
+    (entry.label == break_label and template.clinic.breaks.has(entry.span))
       or any slot in template.slots { shows(entry, template.clinic, slot) }
   }
 
   claim every at in 1..result.size { result[at - 1].span.start <= result[at].span.start }
 
   clinic = template.clinic
-  var entries = clinic.breaks.map(span => Entry { span, label: "(break)" })
+  var entries = clinic.breaks.map(span => Entry { span, label: break_label })
   for slot in template.slots {
     span = Span { start: slot.start, end: slot.end(clinic) }
     entries.push(Entry { span, label: clinic.visit_types[slot.kind].name })
