@@ -1,3 +1,4 @@
+import ./clinic { Weights }
 import ./fixtures { small_clinic, visits }
 
 test "the file's order is kept if it fits" {
@@ -39,4 +40,36 @@ test "an order is found just when the slots can be split between the sessions" (
   } else {
     expect fitting_order(clinic) fails PackingError.impossible
   }
+}
+
+// Returns a clinic whose sessions are filled exactly by these slots, with a break after each. It
+// lists its visit types from the shortest to the longest, which gives no hint of how they fit.
+fn clinic_filled_by(sessions: [List<Int>]) -> Clinic {
+  var breaks = List<Span>(), counts = Map<Int, Int>(), time = 0
+  for slots in sessions {
+    for length in slots { counts.increment(length) }
+    time += slots.sum() + 5
+    breaks.push(Span { start: time - 5, end: time })
+  }
+
+  visit_types = counts.keys().sorted().map(length => visits(counts[length], length))
+  Clinic { hours: Span { start: 0, end: time }, breaks, step: 1, visit_types, weights: Weights {} }
+}
+
+fn expect_booked(clinic: Clinic, order: [Size]) {
+  expect fits(clinic, order)
+  for kind, visit in clinic.visit_types {
+    expect order.count(other => other == kind) == visit.count
+  }
+}
+
+test "a full day is booked even if its longest slots only fit at the end" {
+  clinic = clinic_filled_by([
+    [36, 36, 28, 20, 18, 12, 12, 6],
+    [36, 28, 20, 18, 12, 12, 12, 8, 8, 6, 6, 6],
+    [45, 36, 28, 18, 12, 12, 10, 8, 8, 6, 6, 6],
+    [45, 20, 18, 12, 12, 12, 8, 8, 8, 8, 8, 6, 6],
+  ])
+
+  expect_booked(clinic, fitting_order(clinic))
 }
