@@ -1,3 +1,4 @@
+import random
 import ./clinic { Weights }
 import ./fixtures { small_clinic, visits }
 
@@ -72,4 +73,26 @@ test "a full day is booked even if its longest slots only fit at the end" {
   ])
 
   expect_booked(clinic, fitting_order(clinic))
+}
+
+// Draws a day of about twelve hours that can be booked. Most slots have even lengths, so the few
+// odd ones have to go in the right sessions, and a wrong choice for one isn't noticed until late.
+fn draw_sessions(edit rng: random.Rng) -> List<List<Int>> {
+  lengths = List.filled_by(rng.between(8, 24), _ => 2 * rng.between(3, 19))
+  count = rng.between(4, 8)
+  var sessions = List.filled(count, List<Int>())
+  for _ in 0..rng.between(2, 4) { sessions[rng.below(count)].push(2 * rng.between(15, 29) + 1) }
+  for edit slots in sessions {
+    while slots.sum() < 700 / count { slots.push(lengths[rng.below(lengths.size)]) }
+  }
+
+  sessions
+}
+
+// Packing may give up, so this can't hold for every day, and it draws the same ones in each run. A
+// tenth of the usual limit keeps it quick.
+test "large days with no minute to spare are booked" {
+  var rng = random.new(each(0..100))
+  clinic = clinic_filled_by(draw_sessions(edit rng))
+  expect_booked(clinic, fitting_order(clinic, max_dead_ends: 50_000))
 }
