@@ -24,7 +24,8 @@
 - Time after the last slot has started isn't idle, so finishing early is rewarded.
 - The old template books the visit types in the file's order, from opening time. If that order can't
   fit between the breaks, it gets one that does, with the longest slots tried first.
-- If 500,000 dead ends turn up no order that fits, the command says that it gave up, and exits with 1.
+- After 500,000 dead ends, it spends as many again on short attempts with the lengths in other
+  orders. If none fits, the command says that it gave up, and exits with 1.
 - The old module tries each gap that's a multiple of the step, on the search days. The smaller gap
   wins a tie.
 - Changing the number of test days changes neither template, and changing the number of search days

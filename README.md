@@ -115,4 +115,5 @@ but not the answers themselves. Nor do they say that a run succeeds.
 - That the search shifts blocks of every size both ways by the clinic's step, and reorders them, and
   that a block with room to move disturbs no other slot.
 - That a day which can be booked is booked, and that the search finds good templates. On small
-  days, both are compared with trying every possibility.
+  days, both are compared with trying every possibility. Booking is also tested on 100 large days
+  with no minute to spare, but it may still give up on such a day.

@@ -1,6 +1,7 @@
 // Finds an order of visits that fits between the breaks. The old module spaces the order that it's
 // given, and on a tight day the order in the clinic's file may waste too much before each break.
 
+import random
 import ./clinic { Clinic, Span, first_fit }
 
 pub table PackingError | message: Str {
@@ -10,6 +11,7 @@ pub table PackingError | message: Str {
 
 // This is bin packing, so a day with dozens of slot lengths could otherwise take years.
 const default_max_dead_ends = 500_000
+const dead_ends_per_restart = 1000
 
 // Returns the kind of each visit, in the file's order if that fits.
 pub fn fitting_order(clinic: Clinic, max_dead_ends: Size = default_max_dead_ends) -> List<Size> {
@@ -19,16 +21,30 @@ pub fn fitting_order(clinic: Clinic, max_dead_ends: Size = default_max_dead_ends
 
   // Only lengths matter to the packing, and the longest are the hardest to place.
   var by_length = listed.group_by(kind => Int(clinic.visit_types[kind].slot_minutes))
-  lengths = by_length.keys().sorted().reversed()
-  var packer = Packer {
-    sessions: clinic.sessions(),
-    lengths,
-    left: lengths.map(length => by_length[length].size),
-    dead_ends_allowed: max_dead_ends,
+  var lengths = by_length.keys().sorted().reversed()
+
+  // One poor early choice can use up every dead end. So after one long attempt, it spends as many
+  // again on short ones that try the lengths in other orders.
+  restarts = List.filled(max_dead_ends / dead_ends_per_restart, dead_ends_per_restart)
+  var rng = random.new(1)
+  for dead_ends_allowed in [max_dead_ends] + restarts {
+    var packer = Packer {
+      sessions: clinic.sessions(),
+      lengths,
+      left: lengths.map(length => by_length[length].size),
+      dead_ends_allowed,
+    }
+
+    is_placed = packer.place_rest(0, clinic.booked_minutes()) catch :gave_up {
+      rng.shuffle(edit lengths)
+      continue
+    }
+
+    if not is_placed { fail PackingError.impossible }
+    return packer.placed.map(length => by_length[length].remove(0))
   }
 
-  if not packer.place_rest(0, clinic.booked_minutes()) { fail PackingError.impossible }
-  packer.placed.map(length => by_length[length].remove(0))
+  fail PackingError.gave_up
 }
 
 // Returns whether the kinds fit in this order, with each slot as early as it can be.
