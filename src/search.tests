@@ -1,6 +1,7 @@
-import ./clinic { Minute, VisitType }
+import glue
+import ./clinic { Clinic, Minute, VisitType, Weights }
 import ./fixtures { slots_at, small_clinic, template_at, visits }
-import ./old_module { Days }
+import ./old_module { Days, Totals }
 import ./sample { DayCount, DayNumbers }
 
 fn sample_of(take visit_types: List<VisitType>, count: DayCount, seed: Int = 1) -> Sample {
@@ -64,4 +65,20 @@ test "the search shifts a whole block in one try" {
   start = template_at(sample.clinic, [(0, 90), (0, 200)])
   found = List.filled_by(100, seed => improve(sample_of([visits(2, 5)], 1, seed), start, 1).slots)
   expect found.has(slots_at([(0, 85), (0, 195)]))
+}
+
+test "the largest scores and number of tries don't stop the search" {
+  weights = Weights { waiting: u32.max_value(), idle: u32.max_value(), overtime: u32.max_value() }
+  clinic = Frozen.of(Clinic { ..small_clinic([visits(2, 30)]).value, weights })
+  sample = Sample.invent(clinic, DayNumbers { seed: 1, first: 0, count: 1 })
+  most: Size = 1 << 56
+  for _ in 0..3 {
+    Days.play.answer_next(Totals { waiting: most, idle: most, overtime: most })
+  }
+
+  // Nothing else would end so many tries.
+  Days.play.answer_next(glue.LibraryError { message: "enough" })
+  expect improve(sample, template_at(clinic, [(0, 60), (0, 90)]), most) fails glue.LibraryError {
+    message: "enough",
+  }
 }
