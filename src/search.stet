@@ -2,6 +2,8 @@
 // random moves, and keeps each one unless it's worse by more than a margin. The margin shrinks to
 // nothing, so the search can leave a dead end early on, and settles by the end.
 
+must only panic explicitly
+
 import random
 import ./moves
 import ./sample { Sample, score }
