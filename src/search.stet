@@ -58,7 +58,7 @@ pub fn improve(sample: Sample, start: Template, tries: Size) -> Template {
       best_score = candidate_score
     }
 
-    margin = best_score * tries_left / tries / margin_divisor
+    margin = (best_score.mul_div(tries_left, tries, :floor) else never) / margin_divisor
     if candidate_score <= current_score + margin {
       current = candidate
       current_score = candidate_score
