@@ -97,8 +97,9 @@ but not the answers themselves. Nor do they say that a run succeeds.
 - The search starts from the old template, and returns one that scored at least as well on the
   search days as any that it played, including the old one.
 - The totals that are compared come from playing both templates on test days with the same seed and
-  day numbers. No test day has the number of a search day, and none is invented until the search
-  has finished. That different numbers give different days is only tested.
+  day numbers, which Python was asked to invent. No test day has the number of a search day, and
+  none is invented until the search has finished. That different numbers give different days is
+  only tested.
 - The report says to use the new template, and has its timetable, if its weighted score on the test
   days is strictly lower. Otherwise it says to keep the old one, and has that timetable.
 - The timetable's entries are in order of time. Every slot and every break has one, with the right

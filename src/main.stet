@@ -43,6 +43,9 @@ claim before io.write_stdout(output) {
   }
 }
 
+// Nothing else goes to standard output, apart from the help.
+claim never uses Stdout except [io.write_stdout, cli.read, cli.report]
+
 spec fn was_read_from(file: cli.File, clinic: Clinic) -> Bool {
   any io.read(path, _) returned contents {
     path == file.path() and any clinic_file.parse(source) returned parsed {

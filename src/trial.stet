@@ -52,6 +52,7 @@ spec fn was_tested(entrant: Entrant, clinic: Frozen<Clinic>, plan: Plan) -> Bool
       and identical(days.clinic, clinic)
       and template.slots == entrant.template.slots
       and totals == entrant.totals
+      and any Sample.invent(_, _) returned invented { identical(days, invented) }
   }
 }
 
@@ -71,7 +72,7 @@ pub fn Trial.run(clinic: Frozen<Clinic>, plan: Plan) -> Trial {
     any search.improve(_, _, _) returned found { found.slots == result.shaped.template.slots }
   }
 
-  // Both templates face the same test days.
+  // Both templates face the same test days, which were invented as test days.
   claim if succeeds {
     was_tested(result.uniform, clinic, plan) and was_tested(result.shaped, clinic, plan)
   }
