@@ -60,12 +60,13 @@ After about eight seconds, that prints:
 | `--tries N` | 10000 | Changes that the search tries. It doesn't promise the best possible template. |
 | `--seed N` | 1 | Chooses the days. The same seed gives the same answer. |
 
-The time taken grows with slots x search days x tries. All days are kept in memory, at about 50
-bytes for each visit.
+The time taken grows with slots x search days x tries. All days are kept in memory, at about 100
+bytes for each day and 40 more for each of its visits.
 
 It exits with 0 whichever template wins, 1 if the clinic's file is wrong or its slots can't be
 fitted, 2 for a wrong option, a file that can't be read or a report that can't be written, and 3 if
-the Python module fails.
+the Python module raises an error or returns a template that breaks a rule. If Python's process is
+killed, as it may be when memory runs out, the command prints no report and exits with 101.
 
 ## The clinic's file
 Start from [examples/clinic.json](examples/clinic.json).
