@@ -2,11 +2,20 @@
 
 ## Open questions about the spec
 - **What does "scores better" mean?** Taken as a strictly lower weighted sum of waiting, idle time
-  and overtime, over all the test days. Any margin counts, and a tie keeps the old template.
+  and overtime, over all the test days. Any margin counts, and a tie keeps the old template. So
+  the report can advise a change while both scores print as 5.3. The alternative is a least margin.
 - **May slots overlap?** Taken as no. A clinic that wants to book more tightly than its visits last
   can give a slot fewer minutes than the visit's average.
 - **What if visits run into a break?** Taken as: the clinician first sees everyone who was booked
   before it, the break still ends on time, and the part that was lost is overtime.
+- **Is the file's order the clinic's old order?** Taken as yes, and the gain depends on it. The
+  example's old template scores 276.7, or 177.5 with its types listed in reverse, against about 156
+  for the new one. The alternative is to give the old module its best order of types.
+- **Should the numbers of days have a limit?** Taken as no, so millions of days can use up the
+  machine's memory. The alternatives are a limit, or inventing days again each time they're played.
+- **How good must the new template be?** Taken as the best that small moves reach. A shift is at
+  most six steps, so with 1-minute steps the search can miss a far better start beyond a break. The
+  alternative is longer shifts, which would change today's templates.
 
 ## Rules that must always hold
 1. I get exactly as many visits of each type as I asked for.
