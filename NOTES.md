@@ -1,21 +1,9 @@
 # Notes
 
 ## Open questions about the spec
-- **What does "scores better" mean?** Taken as a strictly lower weighted sum of waiting, idle time
-  and overtime, over all the test days. Any margin counts, and a tie keeps the old template. So
-  the report can advise a change while both scores print as 5.3. The alternative is a least margin.
-- **May slots overlap?** Taken as no. A clinic that wants to book more tightly than its visits last
-  can give a slot fewer minutes than the visit's average.
-- **What if visits run into a break?** Taken as: the clinician first sees everyone who was booked
-  before it, the break still ends on time, and the part that was lost is overtime.
-- **Is the file's order the clinic's old order?** Taken as yes, and the gain depends on it. The
-  example's old template scores 276.7, or 177.5 with its types listed in reverse, against about 156
-  for the new one. The alternative is to give the old module its best order of types.
-- **Should the numbers of days have a limit?** Taken as no, so millions of days can use up the
-  machine's memory. The alternatives are a limit, or inventing days again each time they're played.
-- **How good must the new template be?** Taken as the best that small moves reach. A shift is at
-  most six steps, so with 1-minute steps the search can miss a far better start beyond a break. The
-  alternative is longer shifts, which would change today's templates.
+- **How are larger gaps tried on a rearranged old template?** Taken as: its unfixed slots keep their
+  order, and none starts earlier than it did with no gaps, so a slot that was delayed past a break
+  stays there. The alternative is to keep only the order.
 
 ## Rules that must always hold
 1. I get exactly as many visits of each type as I asked for.
@@ -24,19 +12,43 @@
 4. Both templates face the very same test days.
 5. The search never sees a test day.
 6. I'm only told to change templates if the new one scored better on the test days.
+7. Every template that's scored or printed, old or new, keeps all of my booking rules.
+8. I'm never told that no template keeps my rules when one does.
+9. A clinic with no booking rules gets exactly the answer that it got before there were any, no
+   slower.
 
 ## Other rules that a user would notice
+- "Scores better" means a strictly lower weighted sum of waiting, idle time and overtime, over all
+  the test days. Any margin counts, even if both scores print alike. A tie keeps the old template.
+- Slots never overlap. To book more tightly, give a slot fewer minutes than the visit's average.
+- If visits run into a break, the clinician first sees everyone who was booked before it. The break
+  still ends on time, and the part that was lost is overtime.
+- The numbers of days have no limit, so millions of them can use up the machine's memory.
+- The new template is the best that the search's moves reach. With no booking rules, a shift is at
+  most six steps, so it can miss a far better start beyond a break. With them, it may be any length.
 - Visit lengths are log-normal and independent of each other. Both templates meet the same callers:
   the nth slot of a type gets that day's nth caller of that type.
 - Callers ring on time, and one clinician sees them in the order booked, never before their slot.
 - A no-show is known as its slot starts, and adds no waiting.
 - Time after the last slot has started isn't idle, so finishing early is rewarded.
-- The old template books the visit types in the file's order, from opening time. If that order can't
-  fit between the breaks, it gets one that does, with the longest slots tried first.
+- The file's order is the clinic's old order, even if another would score better. The old template
+  books the visit types in it, from opening time. With no booking rules, if that order can't fit
+  between the breaks, it gets one that does, with the longest slots tried first.
 - After 500,000 dead ends, it spends as many again on short attempts with the lengths in other
   orders. If none fits, the command says that it gave up, and exits with 1.
-- The old module tries each gap that's a multiple of the step, on the search days. The smaller gap
-  wins a tie.
+- Each gap that's a multiple of the step is tried for the old template, on the search days. The
+  smaller gap wins a tie.
+- A clinic has booking rules if any type has windows, a fixed start or a `most_in_a_row`, even one
+  that rules nothing out. An empty `fixed_starts` is no rule, and nor is a null for the other two.
+- With booking rules, the old template's fixed slots are placed first. The others go around them as
+  around breaks, each as early as the gap and its windows allow. The gap runs from one unfixed slot
+  to the next. A gap whose template doesn't fit or breaks a rule is passed over. If every gap is,
+  the slots are reordered or delayed, which counts as no gaps, and larger gaps are tried on that.
+- A mistake in a type's booking rules is refused by the type's name, even if its count is 0, and
+  before the day's minutes are added up. The same fixed start twice is an overlap.
+- A clinic with booking rules and enough minutes that can't be booked is told "no template keeps the
+  booking rules", even if its breaks alone are the cause. The command may give up instead, but only
+  with over 30 visits or over four types. Types with a count of 0 don't count.
 - Changing the number of test days changes neither template, and changing the number of search days
   doesn't change the test days.
 - Breaks may overlap and be in any order. A day can't run past midnight.
