@@ -32,13 +32,42 @@ pub fn as_seen(name: Str) -> Text {
   unicode.nfc(unicode.words(visible).join(" "))
 }
 
-pub data VisitType is Json {
+pub type RunLimit = Int where it >= 1
+
+pub data VisitType {
   name: Name,
   count: Count,
   slot_minutes: Length,
   mean_minutes: Mean,
   spread_minutes: Spread,  // the standard deviation
   no_show_percent: Percent = 0.0,
+
+  // These are its booking rules. The lists are in any order, and windows may touch or overlap.
+  windows: List<Span>? = none,
+  fixed_starts: List<Minute> = [],
+  most_in_a_row: RunLimit? = none,
+}
+
+VisitType is Json {
+  skip windows
+  skip fixed_starts
+  skip most_in_a_row
+}
+
+// Returns whether its windows have every minute of a slot that starts at this time.
+pub fn VisitType.allows_start(self, start: Minute) -> Bool {
+  claim result == every minute in start..start + @slot_minutes { @allows_minute(minute) }
+
+  windows = @windows else return true
+  for minute in start..start + @slot_minutes {
+    if not windows.any(window => window.start <= minute < window.end) { return false }
+  }
+
+  true
+}
+
+pub spec fn VisitType.allows_minute(self, minute: Int) -> Bool {
+  if @windows is some(windows) { covers(windows, minute) } else { true }
 }
 
 // What a minute of each adds to a template's score.
@@ -52,7 +81,7 @@ pub data Clinic {
   weights: Weights,
 }
 
-spec fn covers(spans: [Span], minute: Int) -> Bool {
+pub spec fn covers(spans: [Span], minute: Int) -> Bool {
   any span in spans { span.start <= minute < span.end }
 }
 
@@ -86,6 +115,10 @@ pub fn Clinic.sessions(self) -> List<Span> {
 
   if start < @hours.end { sessions.push(Span { start, end: @hours.end }) }
   sessions
+}
+
+pub fn Clinic.has_break_between(self, from: Int, to: Int) -> Bool {
+  @breaks.any(pause => from <= pause.start < to)
 }
 
 // Returns the first start from `earliest` on at which a slot fits in a session.

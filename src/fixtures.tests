@@ -24,6 +24,11 @@ pub fn small_clinic(take visit_types: List<VisitType>) -> Frozen<Clinic> {
   })
 }
 
+// Each pair is a start and an end.
+pub fn spans(pairs: [(Minute, Minute)]) -> List<Span> {
+  pairs.map(((start, end)) => Span { start, end })
+}
+
 // Each pair is a kind and a start.
 pub fn slots_at(pairs: [(Size, Minute)]) -> List<Slot> {
   pairs.map(((kind, start)) => Slot { kind, start })

@@ -14,6 +14,13 @@ spec fn end_of(clinic: Clinic, slot: Slot) -> Int {
 }
 
 spec fn keeps_rules(clinic: Clinic, slots: [Slot]) -> Bool {
+  fits_the_day(clinic, slots)
+    and keeps_windows(clinic, slots)
+    and keeps_fixed_starts(clinic, slots)
+    and keeps_run_limits(clinic, slots)
+}
+
+spec fn fits_the_day(clinic: Clinic, slots: [Slot]) -> Bool {
   (every slot in slots { slot.kind < clinic.visit_types.size })
     and (every kind, visit in clinic.visit_types {
       slots.count(slot => slot.kind == kind) == visit.count
@@ -27,6 +34,40 @@ spec fn keeps_rules(clinic: Clinic, slots: [Slot]) -> Bool {
         }
     })
     and every at in 1..slots.size { end_of(clinic, slots[at - 1]) <= slots[at].start }
+}
+
+spec fn keeps_windows(clinic: Clinic, slots: [Slot]) -> Bool {
+  every slot in slots {
+    clinic.visit_types.get(slot.kind) is some(visit)
+      and every minute in slot.start..end_of(clinic, slot) { visit.allows_minute(minute) }
+  }
+}
+
+spec fn keeps_fixed_starts(clinic: Clinic, slots: [Slot]) -> Bool {
+  every kind, visit in clinic.visit_types {
+    every start in visit.fixed_starts { slots.has(Slot { kind, start }) }
+  }
+}
+
+spec fn keeps_run_limits(clinic: Clinic, slots: [Slot]) -> Bool {
+  every at, slot in slots {
+    if clinic.visit_types.get(slot.kind) is some(visit) and visit.most_in_a_row is some(most) {
+      run_at(clinic, slots, at) <= most
+    }
+  }
+}
+
+// How many slots of one type follow one another, up to and including the one at `at`.
+spec fn run_at(clinic: Clinic, slots: [Slot], at: Int) -> Int {
+  claim result >= 1
+
+  if 0 < at < slots.size
+      and slots[at - 1].kind == slots[at].kind
+      and not clinic.has_break_between(slots[at - 1].start, slots[at].start) {
+    run_at(clinic, slots, at - 1) + 1
+  } else {
+    1
+  }
 }
 
 pub fn Slot.length(self, clinic: Clinic) -> Int { clinic.visit_types[@kind].slot_minutes }
@@ -57,6 +98,28 @@ fn is_one_at_a_time(clinic: Clinic, slots: [Slot]) -> Bool {
   true
 }
 
+fn has_fixed_slots(clinic: Clinic, slots: [Slot]) -> Bool {
+  for kind, visit in clinic.visit_types {
+    if not visit.fixed_starts.all(start => slots.has(Slot { kind, start })) { return false }
+  }
+
+  true
+}
+
+fn has_short_runs(clinic: Clinic, slots: [Slot]) -> Bool {
+  var run = 0
+  for at, slot in slots {
+    most = clinic.visit_types[slot.kind].most_in_a_row else continue
+    is_same_run = at > 0
+      and slots[at - 1].kind == slot.kind
+      and not clinic.has_break_between(slots[at - 1].start, slot.start)
+    run = if is_same_run { run + 1 } else { 1 }
+    if run > most { return false }
+  }
+
+  true
+}
+
 // Returns none if the slots break a rule.
 pub fn Template.of(clinic: Frozen<Clinic>, slots: [Slot]) -> Template? {
   claim (result is not none) == keeps_rules(clinic, slots)
@@ -66,7 +129,10 @@ pub fn Template.of(clinic: Frozen<Clinic>, slots: [Slot]) -> Template? {
 
   if has_requested_visits(clinic, slots)
       and slots.all(slot => is_bookable(clinic, slot))
-      and is_one_at_a_time(clinic, slots) {
+      and is_one_at_a_time(clinic, slots)
+      and slots.all(slot => clinic.visit_types[slot.kind].allows_start(slot.start))
+      and has_fixed_slots(clinic, slots)
+      and has_short_runs(clinic, slots) {
     Template { clinic, slots: copy slots }
   } else {
     none
