@@ -101,20 +101,54 @@ pub fn Clinic.sessions(self) -> List<Span> {
 
   claim every at in 1..result.size { result[at - 1].end < result[at].start }
 
-  var sessions = List<Span>(), start = @hours.start
-  pauses = @breaks.sorted_by(pause => pause.start)
-  for at, pause in pauses {
-    invariant @hours.start <= start and every done in pauses[..at] { done.end <= start }
-    invariant every minute: Int {
-      covers(sessions, minute) == (@hours.start <= minute < start and not covers(pauses, minute))
-    }
+  without(@hours, @breaks)
+}
 
-    if start < pause.start { sessions.push(Span { start, end: pause.start }) }
-    start = max(start, pause.end)
+// Returns the stretches of `whole` that no part covers, in order.
+fn without(whole: Span, parts: [Span]) -> List<Span> {
+  claim if every part in parts { part.start <= whole.end } {
+    every minute: Int {
+      covers(result, minute) == (whole.start <= minute < whole.end and not covers(parts, minute))
+    }
   }
 
-  if start < @hours.end { sessions.push(Span { start, end: @hours.end }) }
-  sessions
+  claim every at in 1..result.size { result[at - 1].end < result[at].start }
+
+  var rest = List<Span>(), start = whole.start
+  sorted = parts.sorted_by(part => part.start)
+  for at, part in sorted {
+    invariant whole.start <= start and every done in sorted[..at] { done.end <= start }
+    invariant every minute: Int {
+      covers(rest, minute) == (whole.start <= minute < start and not covers(sorted, minute))
+    }
+
+    if start < part.start { rest.push(Span { start, end: part.start }) }
+    start = max(start, part.end)
+  }
+
+  if start < whole.end { rest.push(Span { start, end: whole.end }) }
+  rest
+}
+
+pub fn Clinic.has_booking_rules(self) -> Bool {
+  @visit_types.any(visit => {
+    visit.windows is not none or visit.fixed_starts.size > 0 or visit.most_in_a_row is not none
+  })
+}
+
+// Returns each kind's openings, which are the stretches that its unfixed slots can go in. They're
+// its windows without the breaks and the fixed slots, in order.
+pub fn Clinic.openings(self) -> List<List<Span>> {
+  fixed = @visit_types.flat_map(visit => {
+    visit.fixed_starts.map(start => Span { start, end: start + visit.slot_minutes })
+  })
+
+  @visit_types.map(visit => {
+    var closed = without(@hours, visit.windows else [@hours])
+    closed.extend(@breaks)
+    closed.extend(fixed)
+    without(@hours, closed)
+  })
 }
 
 pub fn Clinic.has_break_between(self, from: Int, to: Int) -> Bool {

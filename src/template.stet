@@ -74,6 +74,20 @@ pub fn Slot.length(self, clinic: Clinic) -> Int { clinic.visit_types[@kind].slot
 
 pub fn Slot.end(self, clinic: Clinic) -> Int { @start + @length(clinic) }
 
+pub fn Slot.is_fixed(self, clinic: Clinic) -> Bool {
+  clinic.visit_types.get(@kind) is some(visit) and visit.fixed_starts.has(@start)
+}
+
+// Returns the slots that every template has, in order.
+pub fn fixed_slots(clinic: Clinic) -> List<Slot> {
+  var slots = List<Slot>()
+  for kind, visit in clinic.visit_types {
+    for start in visit.fixed_starts { slots.push(Slot { kind, start }) }
+  }
+
+  slots.sorted_by(slot => slot.start)
+}
+
 fn has_requested_visits(clinic: Clinic, slots: [Slot]) -> Bool {
   for kind, visit in clinic.visit_types {
     if slots.count(slot => slot.kind == kind) != visit.count { return false }

@@ -55,6 +55,17 @@ test "each fixed start needs a slot of its own type" {
   expect not is_kept(visit, [(0, 60), (0, 70), (1, 80), (0, each(195, 205))])
 }
 
+test "the fixed slots are listed in order of time" {
+  clinic = small_clinic([
+    VisitType { ..visits(3, 10), fixed_starts: [200, 70] },
+    VisitType { ..visits(1, 10), fixed_starts: [90] },
+  ])
+
+  expect fixed_slots(clinic) == slots_at([(0, 70), (1, 90), (0, 200)])
+  expect slots_at([(0, 70), (1, 70), (0, 80)]).map(slot => slot.is_fixed(clinic))
+    == [true, false, false]
+}
+
 test "a break or another type ends a run, and free time doesn't" {
   visit = VisitType { ..visits(3, 10), most_in_a_row: 2 }
   expect is_kept(visit, [(0, 60), (0, 70), (1, 80), (0, 90)])
