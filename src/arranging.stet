@@ -4,6 +4,7 @@
 // the ones after it, so each is only tried at the earliest time that the rules allow.
 
 import ./clinic { Clinic, Minute, Span, first_fit, minutes_per_day }
+import ./room { Group, groups_of }
 import ./template { Slot, Template, fixed_slots }
 
 pub table ArrangingError | message: Str {
@@ -28,10 +29,14 @@ data Progress {
   run: Run,
 }
 
-type Day { clinic: Frozen<Clinic>, openings: List<List<Span>>, fixed: List<Slot> }
+type Day {
+  clinic: Frozen<Clinic>,
+  openings: List<List<Span>>,
+  fixed: List<Slot>,
+  groups: List<Group>,
+}
 
 type Arranger {
-  kinds: List<Size>,  // in the order to try them, among slots that would start together
   dead_ends_allowed: Int,
 
   // For each Progress that has failed, the earliest time that it was tried from.
@@ -39,11 +44,10 @@ type Arranger {
 }
 
 pub fn arrange(clinic: Frozen<Clinic>, effort: Size = default_effort) -> Template {
-  day = Day { clinic, openings: clinic.openings(), fixed: fixed_slots(clinic) }
+  day = Day.of(clinic)
   left = clinic.visit_types.map(visit => visit.count - visit.fixed_starts.size)
   start = Progress { left, fixed_done: 0, run: Run {} }
   var arranger = Arranger {
-    kinds: List.filled_by(left.size, kind => kind),
     dead_ends_allowed: if is_small(clinic) { Int.max_value() } else { effort / left.size },
   }
 
@@ -61,7 +65,7 @@ fn Arranger.book_rest(edit self, day: Day, progress: Progress, free_at: Minute) 
   if day.slots_left(progress) == 0 { return [] }
   if @dead_ends.get(progress) is some(failed_from) and failed_from <= free_at { return none }
 
-  for slot in day.next_slots(progress, free_at, @kinds) {
+  for slot in day.next_slots(progress, free_at) {
     after = day.after(progress, free_at, slot)
     if @book_rest(day, after, slot.end(day.clinic)) is some(rest) { return [slot] + rest }
   }
@@ -72,23 +76,43 @@ fn Arranger.book_rest(edit self, day: Day, progress: Progress, free_at: Minute) 
   none
 }
 
+fn Day.of(clinic: Frozen<Clinic>) -> Day {
+  openings = clinic.openings()
+  Day { clinic, openings, fixed: fixed_slots(clinic), groups: groups_of(clinic, openings) }
+}
+
 fn Day.slots_left(self, progress: Progress) -> Int {
   progress.left.sum() + @fixed.size - progress.fixed_done
 }
 
-// Returns the slots that could come next, with the earliest first.
-fn Day.next_slots(self, progress: Progress, free_at: Minute, kinds: [Size]) -> List<Slot> {
+// Returns whether there are enough breaks and other slots left to end every type's runs.
+fn Day.can_split_runs(self, progress: Progress, free_at: Minute) -> Bool {
+  ahead = @slots_left(progress) + @clinic.breaks.count(pause => free_at <= pause.start)
+  for kind, left in progress.left {
+    most = @clinic.visit_types[kind].most_in_a_row else continue
+    if most < left and most * (ahead - left + 1) < left { return false }
+  }
+
+  true
+}
+
+// Returns the slots that are worth trying next, with the earliest first.
+fn Day.next_slots(self, progress: Progress, free_at: Minute) -> List<Slot> {
+  if not @can_split_runs(progress, free_at) { return [] }
+  if not @groups.all(group => group.has_room(@clinic, progress.left, free_at)) { return [] }
+
   next_fixed = @fixed.get(progress.fixed_done)
   var slots = List<Slot>()
-  for kind in kinds {
-    if progress.left[kind] == 0 { continue }
+  for kind, left in progress.left {
+    if left == 0 { continue }
     slot = @earliest_slot(kind, progress.run, free_at) else continue
     if slot.start <= (next_fixed?.start else minutes_per_day) { slots.push(slot) }
   }
 
   if next_fixed is some(slot) and @may_follow(progress.run, free_at, slot) { slots.push(slot) }
-  slots.sort_by(slot => slot.start)
-  slots
+
+  // The longest are the hardest to place, so they win a tie.
+  slots.sorted_by(slot => (slot.start, -slot.length(@clinic)))
 }
 
 fn Day.earliest_slot(self, kind: Size, run: Run, free_at: Minute) -> Slot? {

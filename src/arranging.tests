@@ -62,3 +62,60 @@ test "it only gives up with over 30 visits or over four types, and doesn't call 
     effort: 0,
   ) fails ArrangingError.gave_up
 }
+
+// Draws a day's slots, with a few spare minutes at most, and then rules that those slots keep.
+fn draw_bookable_clinic(count: Int, types: Int, edit rng: random.Rng) -> Clinic {
+  var visit_types = List.filled_by(types, _ => visits(0, 5 * rng.between(1, 6)))
+  var slots = List<Slot>(), breaks = List<Span>(), longest_runs = List.filled(types, 1)
+  var time = 0, run = 0
+  for _ in 0..count {
+    kind = min(rng.below(types), rng.below(types))
+    run = if slots.last()?.kind == kind { run + 1 } else { 1 }
+    longest_runs[kind] = max(longest_runs[kind], run)
+    slots.push(Slot { kind, start: time })
+    visit_types[kind].count += 1
+    if rng.chance(0.06) { visit_types[kind].fixed_starts.push(time) }
+    time += visit_types[kind].slot_minutes + if rng.chance(0.2) { 5 } else { 0 }
+    if rng.chance(0.06) {
+      breaks.push(Span { start: time, end: time + 10 })
+      time += 10
+      run = 0
+    }
+  }
+
+  // A type's windows are the two-hour periods that its slots are in.
+  for kind, edit visit in visit_types {
+    if rng.chance(0.6) { visit.most_in_a_row = longest_runs[kind] }
+    if visit.count == 0 or rng.chance(0.5) { continue }
+    visit.windows = slots.filter(slot => slot.kind == kind).map(slot => Span {
+      start: slot.start / 120 * 120,
+      end: min((slot.start + visit.slot_minutes).round_up(120), time),
+    })
+  }
+
+  Clinic {
+    hours: Span { start: 0, end: time },
+    breaks,
+    step: 5,
+    visit_types: visit_types.reversed(),
+    weights: Weights {},
+  }
+}
+
+// It may give up, so this can't hold for every day, and it draws the same ones in each run.
+test "large days with tight rules are booked" {
+  var rng = random.new(each(0..100))
+  expect arrange(Frozen.of(draw_bookable_clinic(45, 9, edit rng))) succeeds
+}
+
+test "a large day is known to be impossible if a window is overfull or a run can't be split" {
+  late = spans([(180, 240)])
+  ruled: List<VisitType> = each(
+    [VisitType { ..visits(3, 20), windows: spans([(60, 90), (150, 180)]) }],
+    [VisitType { ..visits(2, 20), windows: late }, VisitType { ..visits(1, 25), windows: late }],
+    [VisitType { ..visits(16, 5), most_in_a_row: 1 }],
+  )
+
+  clinic = small_clinic(List.filled(13, visits(1, 5)) + ruled)
+  expect arrange(clinic, effort: 100) fails ArrangingError.impossible
+}
