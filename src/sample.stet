@@ -1,8 +1,9 @@
 // Invented days for one clinic, and what the old module can do with them.
 
-import ./clinic { Clinic, Minute, Weights }
+import ./clinic { Clinic, Weights }
 import ./old_module { Days, Totals }
 import ./packing
+import ./spacing { Uniform, choices }
 import ./template { Template }
 
 pub type DayCount = Int where it >= 1
@@ -15,9 +16,6 @@ pub type Sample {
   pub readonly numbers: DayNumbers,
   days: Days,
 }
-
-// The old module's choice, which has the same gap after every slot.
-pub data Uniform { gap: Minute, template: Template }
 
 pub data BrokenTemplate {}
 
@@ -57,16 +55,28 @@ pub fn Sample.best_uniform(self) -> Uniform {
       }
   }
 
-  claim if succeeds {
+  claim if succeeds and not @clinic.has_booking_rules() {
     any Days.best_uniform_gap(_, _, _, _) returned chosen {
       result.gap == chosen.gap and result.template.slots == chosen.slots
     }
   }
 
+  // It scores templates that nothing has checked, so it's never asked where there are booking
+  // rules.
+  claim before Days.best_uniform_gap(_, _, _, _) { not @clinic.has_booking_rules() }
+
+  if @clinic.has_booking_rules() { return @cheapest(choices(@clinic)) }
+
   order = packing.fitting_order(@clinic)
-  spacing = @days.best_uniform_gap(order, @clinic.step, @clinic.weights)
-  template = Template.of(@clinic, spacing.slots) else fail BrokenTemplate {}
-  Uniform { gap: spacing.gap, template }
+  best = @days.best_uniform_gap(order, @clinic.step, @clinic.weights)
+  template = Template.of(@clinic, best.slots) else fail BrokenTemplate {}
+  Uniform { gap: best.gap, template }
+}
+
+// The first wins a tie.
+fn Sample.cheapest(self, uniforms: [Uniform]) -> Uniform {
+  scores = uniforms.map(uniform => score(@play(uniform.template), @clinic.weights))
+  uniforms[scores.find_min_by(points => points) else panic("there's a template to choose")]
 }
 
 // A lower score is better.

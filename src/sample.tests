@@ -1,4 +1,4 @@
-import ./clinic { VisitType }
+import ./clinic { Minute, VisitType }
 import ./fixtures { slots_at, small_clinic, template_at, visits }
 import ./old_module { Spacing }
 
@@ -72,4 +72,20 @@ test "the old module's gap is the best over all of the days" {
 test "a template from Python that breaks a rule is refused" {
   Days.best_uniform_gap.answer_next(Spacing { gap: 0, slots: slots_at([(0, 60), (0, 100)]) })
   expect sample_of(visits(2, 30), 0, 1).best_uniform() fails BrokenTemplate {}
+}
+
+test "with booking rules, the best gap that keeps them wins, and the smaller one in a tie" {
+  // Gaps of 10 to 30 minutes keep the rule.
+  (overrun, gap) = each((0, 10), (20, 20), (40, 30))
+  visit = VisitType { ..visits(4, 15), mean_minutes: F64(15 + overrun), most_in_a_row: 2 }
+  clinic = Clinic { ..small_clinic([visit]).value, weights: Weights { idle: 0, overtime: 0 } }
+  sample = Sample.invent(Frozen.of(clinic), DayNumbers { seed: 1, first: 0, count: 1 })
+  expect sample.best_uniform().gap == gap
+}
+
+test "a rule that rules nothing out leaves the old module's template as it was" (seed: u8) {
+  plain = VisitType { ..visits(4, 15), mean_minutes: F64(10 + seed % 30), spread_minutes: 10.0 }
+  ruled = sample_of(VisitType { ..plain, most_in_a_row: 4 }, 0, 20, seed).best_uniform()
+  unruled = sample_of(plain, 0, 20, seed).best_uniform()
+  expect ruled.gap == unruled.gap and ruled.template.slots == unruled.template.slots
 }
