@@ -1,7 +1,11 @@
 // Reads the JSON file that describes a clinic, and refuses one that makes no sense.
 
 import json { Json }
-import ./clinic { Clinic, Length, Minute, Span, VisitType, Weights, as_seen, clock }
+import ./clinic {
+  Clinic, Count, Length, Mean, Minute, Name, Percent, Span, Spread, VisitType, Weights, as_seen,
+  clock,
+}
+import ./template { Slot, fixed_slots }
 
 pub data InvalidClinic { message: Text }
 
@@ -24,14 +28,27 @@ ClockTime is FromText {
   }
 }
 
-data Break is Json { from: ClockTime, to: ClockTime }
+data Period is Json { from: ClockTime, to: ClockTime }
+
+// Its booking rules are checked after it's decoded, so that a refusal can give its name.
+data VisitEntry is Json {
+  name: Name,
+  count: Count,
+  slot_minutes: Length,
+  mean_minutes: Mean,
+  spread_minutes: Spread,
+  no_show_percent: Percent = 0.0,
+  windows: List<Period>? = none,
+  fixed_starts: List<ClockTime> = [],
+  most_in_a_row: Int? = none,
+}
 
 data ClinicFile is Json {
   opens: ClockTime,
   closes: ClockTime,
-  breaks: List<Break> = [],
+  breaks: List<Period> = [],
   step_minutes: Length = 5,
-  visit_types: List<VisitType>,
+  visit_types: List<VisitEntry>,
   weights: Weights = Weights {},
 }
 
@@ -41,6 +58,39 @@ fn span_between(from: ClockTime, to: ClockTime, what: Str) -> Span {
   }
 
   Span { start: from.minute, end: to.minute }
+}
+
+fn mistake_in(name: Str, problem: Str) -> InvalidClinic {
+  InvalidClinic { message: "\"{name}\": {problem}" }
+}
+
+fn visit_type_of(entry: VisitEntry) -> VisitType {
+  claim if succeeds { describes_visit(entry, result) }
+
+  if entry.most_in_a_row is some(most) and most < 1 {
+    fail mistake_in(entry.name, "most_in_a_row has to be at least 1, but is {most}")
+  }
+
+  var visit = VisitType {
+    name: entry.name,
+    count: entry.count,
+    slot_minutes: entry.slot_minutes,
+    mean_minutes: entry.mean_minutes,
+    spread_minutes: entry.spread_minutes,
+    no_show_percent: entry.no_show_percent,
+    fixed_starts: entry.fixed_starts.map(start => start.minute),
+    most_in_a_row: entry.most_in_a_row,
+  }
+
+  if entry.windows is some(windows) {
+    visit.windows = windows.map(
+      window => span_between(window.from, window.to, "a window")
+    ) catch e {
+      fail mistake_in(entry.name, e.message)
+    }
+  }
+
+  visit
 }
 
 fn check_breaks(clinic: Clinic) {
@@ -64,6 +114,58 @@ fn check_step(clinic: Clinic) {
     if visit.slot_minutes % clinic.step != 0 {
       fail InvalidClinic { message: "a slot of {visit.slot_minutes} minutes {problem}" }
     }
+  }
+}
+
+fn check_windows(clinic: Clinic) {
+  for visit in clinic.visit_types {
+    windows = visit.windows else continue
+    if windows.is_empty() { fail mistake_in(visit.name, "the list of windows is empty") }
+    for window in windows {
+      if misplacement(clinic, window.start, window.end) is some(problem) {
+        fail mistake_in(visit.name, "the window {window} {problem}")
+      }
+    }
+  }
+}
+
+fn check_fixed_starts(clinic: Clinic) {
+  for visit in clinic.visit_types {
+    if visit.fixed_starts.size > visit.count {
+      fail mistake_in(visit.name, "it has more fixed starts than its count of {visit.count}")
+    }
+  }
+
+  fixed = fixed_slots(clinic)
+  for at, slot in fixed {
+    problem = fixed_slot_problem(clinic, slot, fixed.get(at + 1)) else continue
+    name = clinic.visit_types[slot.kind].name
+    fail mistake_in(name, "the fixed slot at {clock(slot.start)} {problem}")
+  }
+}
+
+fn fixed_slot_problem(clinic: Clinic, slot: Slot, next_fixed: Slot?) -> Text? {
+  end = slot.end(clinic)
+  if misplacement(clinic, slot.start, end) is some(problem) { return problem }
+  if not clinic.visit_types[slot.kind].allows_start(slot.start) { return "is outside its windows" }
+  for pause in clinic.breaks {
+    if pause.start < end and slot.start < pause.end { return "overlaps the break {pause}" }
+  }
+
+  if next_fixed is some(next) and next.start < end {
+    return "overlaps the one for \"{clinic.visit_types[next.kind].name}\" at {clock(next.start)}"
+  }
+
+  none
+}
+
+fn misplacement(clinic: Clinic, start: Int, end: Int) -> Text? {
+  if start < clinic.hours.start or end > clinic.hours.end {
+    "is outside the hours {clinic.hours}"
+  } else if start % clinic.step != 0 or end % clinic.step != 0 {
+    "doesn't fit step_minutes, which is {clinic.step}"
+  } else {
+    none
   }
 }
 
@@ -91,17 +193,38 @@ spec fn is_between(span: Span, from: ClockTime, to: ClockTime) -> Bool {
   span.start == from.minute and span.end == to.minute
 }
 
+spec fn are_periods(spans: [Span], periods: [Period]) -> Bool {
+  spans.size == periods.size
+    and every at, period in periods { is_between(spans[at], period.from, period.to) }
+}
+
+spec fn describes_visit(entry: VisitEntry, visit: VisitType) -> Bool {
+  visit.name == entry.name
+    and visit.count == entry.count
+    and visit.slot_minutes == entry.slot_minutes
+    and identical(visit.mean_minutes, entry.mean_minutes)
+    and identical(visit.spread_minutes, entry.spread_minutes)
+    and identical(visit.no_show_percent, entry.no_show_percent)
+    and visit.fixed_starts == entry.fixed_starts.map(start => start.minute)
+    and visit.most_in_a_row == entry.most_in_a_row
+    and if entry.windows is some(periods) {
+      visit.windows is some(windows) and are_periods(windows, periods)
+    } else {
+      visit.windows is none
+    }
+}
+
 spec fn describes(file: ClinicFile, clinic: Clinic) -> Bool {
   is_between(clinic.hours, file.opens, file.closes)
     and clinic.step == file.step_minutes
-    and identical(clinic.visit_types, file.visit_types)
     and clinic.weights == file.weights
-    and clinic.breaks.size == file.breaks.size
-    and every at, pause in file.breaks { is_between(clinic.breaks[at], pause.from, pause.to) }
+    and are_periods(clinic.breaks, file.breaks)
+    and clinic.visit_types.size == file.visit_types.size
+    and every kind, entry in file.visit_types { describes_visit(entry, clinic.visit_types[kind]) }
 }
 
 pub fn parse(source: [u8]) -> Clinic {
-  // Templates are checked against the result, so it mustn't lose or change a break or a count.
+  // Templates are checked against the result, so it mustn't lose or change a break, count or rule.
   claim if succeeds {
     any json.decode_strict<ClinicFile>(decoded) returned file {
       decoded == source and describes(file, result)
@@ -115,12 +238,14 @@ pub fn parse(source: [u8]) -> Clinic {
     hours: span_between(file.opens, file.closes, "the day"),
     breaks: file.breaks.map(pause => span_between(pause.from, pause.to, "a break")),
     step: file.step_minutes,
-    visit_types: file.visit_types,
+    visit_types: file.visit_types.map(visit_type_of),
     weights: file.weights,
   }
 
   check_breaks(clinic)
   check_step(clinic)
+  check_windows(clinic)
+  check_fixed_starts(clinic)
   check_visits(clinic)
   clinic
 }
