@@ -1,5 +1,5 @@
-import ./clinic { Clinic, Length }
-import ./fixtures { slots_at, small_clinic, template_at, visits }
+import ./clinic { VisitType }
+import ./fixtures { slots_at, small_clinic, spans, template_at, visits }
 import ./packing
 
 // The day runs from 60 to 240, with a break from 120 to 150. Kinds 0 and 1 take 20 and 10 minutes.
@@ -53,6 +53,7 @@ test "a move is only refused if its order can't fit" (seed: u8) {
       :rotate(part, count) => for _ in 0..count {
         order.insert(part.last, order.remove(part.first))
       }
+      else => panic("only a clinic with booking rules has other moves")
     }
 
     moved = apply(template, move)
@@ -104,4 +105,50 @@ test "every block is shifted both ways by the clinic's step, and reordered" {
   shifts = drawn.filter_map(move => if move is :shift(_, minutes) { minutes } else { none })
   expect shifts.all(minutes => minutes != 0 and minutes % step == 0)
   expect shifts.any(minutes => minutes > step) and shifts.any(minutes => minutes < -step)
+}
+
+test "a visit that jumps takes its time from the slots on both sides" {
+  expect after(:jump(0, 220)) == slots_at([(1, 90), (0, 160), (1, 200), (0, 220)])
+  expect after(:jump(2, 80)) == slots_at([(0, 60), (0, 80), (1, 100), (1, 200)])
+}
+
+test "two visits trade times, and the ones between stay" {
+  expect after(:trade(block(0, 3))) == slots_at([(1, 65), (1, 90), (0, 160), (0, 200)])
+}
+
+// Kind 0 has a fixed slot at 80, and can't follow itself. Kind 1 has a window at each end of the
+// day.
+fn ruled_template() -> Template {
+  clinic = small_clinic([
+    VisitType { ..visits(2, 10), fixed_starts: [80], most_in_a_row: 1 },
+    VisitType { ..visits(1, 10), windows: spans([(225, 240), (60, 100), (180, 185)]) },
+  ])
+
+  template_at(clinic, [(0, 60), (1, 70), (0, 80)])
+}
+
+test "a shift passes a fixed slot and the time between windows, and runs are checked at the end" {
+  template = ruled_template()
+  (minutes, start) = each((5, 90), (25, 225))
+  shift: Move = :shift(block(1, 1), minutes)
+  expect apply(template, shift) is none
+  expect apply(template, :series([shift, :jump(0, 150)]))?.slots
+    == slots_at([(0, 80), (1, start), (0, 150)]).sorted_by(slot => slot.start)
+}
+
+test "a jump is drawn to every start in a type's windows, and to no other" {
+  template = ruled_template()
+  var rng = random.new(1), starts = Set<Minute>()
+  for _ in 0..1000 {
+    if random_move(template, edit rng) is :series([:jump(1, to)]) { starts.add(to) }
+  }
+
+  expect starts.keys().sorted() == [60, 65, 70, 90, 225, 230]
+}
+
+test "nothing moves if every slot is fixed" (seed: u8) {
+  clinic = small_clinic([VisitType { ..visits(2, 10), fixed_starts: [200, 80] }])
+  template = template_at(clinic, [(0, 80), (0, 200)])
+  var rng = random.new(seed)
+  expect apply(template, random_move(template, edit rng))?.slots == template.slots
 }

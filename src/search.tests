@@ -1,6 +1,8 @@
 import glue
-import ./clinic { Clinic, Minute, VisitType, Weights }
-import ./fixtures { slots_at, small_clinic, template_at, visits }
+import ./clinic { Clinic, Minute, Span, VisitType, Weights }
+import ./fixtures {
+  all_templates, draw_tiny_clinic, slots_at, small_clinic, spans, template_at, visits,
+}
 import ./old_module { Days, Totals }
 import ./sample { DayCount, DayNumbers }
 
@@ -81,4 +83,36 @@ test "the largest scores and number of tries don't stop the search" {
   expect improve(sample, template_at(clinic, [(0, 60), (0, 90)]), most) fails glue.LibraryError {
     message: "enough",
   }
+}
+
+// The search doesn't promise the best, so this draws the same clinics in each run. It gets the
+// default number of tries, and one of these needs over 2,000 to leave a dead end.
+test "on tiny days with booking rules, the search finds the best of all templates" {
+  var rng = random.new(each(0..100))
+  var clinic = copy draw_tiny_clinic(edit rng).value
+  for edit visit in clinic.visit_types { visit.spread_minutes = F64(rng.below(10)) }
+  sample = Sample.invent(Frozen.of(clinic), DayNumbers { seed: 1, first: 0, count: 5 })
+  best = all_templates(sample.clinic).map(template => score_on(sample, template)).min() else return
+  expect score_on(sample, improve(sample, sample.best_uniform().template, 10_000)) == best
+}
+
+test "the search takes a slot past a fixed one, to a window that's 600 steps away" {
+  // Booked first, the long visit keeps the fixed one's caller on hold.
+  long = VisitType {
+    ..visits(1, 10),
+    mean_minutes: 400.0,
+    windows: spans([(0, 10), (100, 110), (600, 610)]),
+  }
+
+  clinic = Frozen.of(Clinic {
+    hours: Span { start: 0, end: 1440 },
+    breaks: [],
+    step: 1,
+    visit_types: [long, VisitType { ..visits(1, 10), fixed_starts: [200] }],
+    weights: Weights { idle: 0 },
+  })
+
+  sample = Sample.invent(clinic, DayNumbers { seed: each(1..=5), first: 0, count: 1 })
+  start = template_at(clinic, [(0, 0), (1, 200)])
+  expect improve(sample, start, 100).slots == slots_at([(1, 200), (0, 600)])
 }

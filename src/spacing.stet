@@ -2,7 +2,7 @@
 
 import ./arranging
 import ./clinic { Clinic, Minute, Span, first_fit }
-import ./template { Slot, Template, fixed_slots }
+import ./template { Slot, Template, with_fixed }
 
 // A template with the same gap after every unfixed slot.
 pub data Uniform { gap: Minute, template: Template }
@@ -22,12 +22,9 @@ pub fn choices(clinic: Frozen<Clinic>) -> List<Uniform> {
 // Leaves out a gap whose template doesn't fit, breaks a rule or is the same as the one before.
 fn with_each_gap(clinic: Frozen<Clinic>, unfixed: [Slot]) -> List<Uniform> {
   openings = clinic.openings()
-  fixed = fixed_slots(clinic)
   var found = List<Uniform>()
   for gap in 0..clinic.hours.end - clinic.hours.start by clinic.step {
-    var slots = spaced(clinic, openings, unfixed, gap) else break
-    slots.extend(fixed)
-    slots.sort_by(slot => slot.start)
+    slots = with_fixed(clinic, spaced(clinic, openings, unfixed, gap) else break)
     template = Template.of(clinic, slots) else continue
     if found.last() is some(last) and last.template.slots == slots { continue }
     found.push(Uniform { gap, template })

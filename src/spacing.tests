@@ -1,6 +1,7 @@
 import random
 import ./clinic { VisitType }
 import ./fixtures { all_templates, draw_tiny_clinic, slots_at, small_clinic, spans, visits }
+import ./template { fixed_slots }
 
 fn slots_with_gap(take visit_types: List<VisitType>, gap: Minute) -> List<Slot>? {
   choices(small_clinic(visit_types)).first_where(choice => choice.gap == gap)?.template.slots

@@ -88,6 +88,12 @@ pub fn fixed_slots(clinic: Clinic) -> List<Slot> {
   slots.sorted_by(slot => slot.start)
 }
 
+// Puts the fixed slots in their places among these unfixed ones, which are in order.
+pub fn with_fixed(clinic: Clinic, take slots: List<Slot>) -> List<Slot> {
+  fixed = fixed_slots(clinic)
+  if fixed.is_empty() { slots } else { (slots + fixed).sorted_by(slot => slot.start) }
+}
+
 fn has_requested_visits(clinic: Clinic, slots: [Slot]) -> Bool {
   for kind, visit in clinic.visit_types {
     if slots.count(slot => slot.kind == kind) != visit.count { return false }
