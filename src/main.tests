@@ -235,3 +235,219 @@ test "any day that can be booked is printed with the right visits, and clear of 
     }
   })
 }
+
+test "the old template waits for a window" with scenarios {
+  clinic = `
+    {"opens": "09:00", "closes": "12:00", "breaks": [{"from": "10:30", "to": "10:45"}],
+     "visit_types": [
+      {"name": "Follow-up", "count": 2, "slot_minutes": 15, "mean_minutes": 20,
+       "spread_minutes": 0},
+      {"name": "New patient", "count": 2, "slot_minutes": 30, "mean_minutes": 35,
+       "spread_minutes": 0,
+       "windows": [{"from": "11:00", "to": "12:00"}, {"from": "10:15", "to": "11:00"}]}]}
+    `
+
+  with_clinic(clinic, () => {
+    expect run_command("clinic.json --search-days 1 --test-days 1 --tries 0") == CommandResult {
+      stdout: """
+        Keep the old template. The new one scored no better on 1 test day that the search never saw.
+
+        09:00-09:15  Follow-up
+        09:20-09:35  Follow-up
+        10:30-10:45  (break)
+        10:45-11:15  New patient
+        11:20-11:50  New patient
+
+        Minutes per day  Old (5-minute gaps)   New
+        Waiting                          0.0   0.0
+        Idle                            50.0  50.0
+        Overtime                         0.0   0.0
+        Score                           50.0  50.0
+
+        Score = 1 x waiting + 1 x idle + 2 x overtime. Lower is better.
+
+        """,
+    }
+  })
+}
+
+test "the old template goes around a fixed slot" with scenarios {
+  clinic = `
+    {"opens": "09:00", "closes": "11:00", "breaks": [],
+     "visit_types": [
+      {"name": "Follow-up", "count": 3, "slot_minutes": 15, "mean_minutes": 20,
+       "spread_minutes": 0},
+      {"name": "New patient", "count": 2, "slot_minutes": 30, "mean_minutes": 30,
+       "spread_minutes": 0, "fixed_starts": ["09:35"]}]}
+    `
+
+  with_clinic(clinic, () => {
+    expect run_command("clinic.json --search-days 1 --test-days 1 --tries 0") == CommandResult {
+      stdout: """
+        Keep the old template. The new one scored no better on 1 test day that the search never saw.
+
+        09:00-09:15  Follow-up
+        09:20-09:35  Follow-up
+        09:35-10:05  New patient
+        10:05-10:20  Follow-up
+        10:25-10:55  New patient
+
+        Minutes per day  Old (5-minute gaps)   New
+        Waiting                         15.0  15.0
+        Idle                             0.0   0.0
+        Overtime                         0.0   0.0
+        Score                           15.0  15.0
+
+        Score = 1 x waiting + 1 x idle + 2 x overtime. Lower is better.
+
+        """,
+    }
+  })
+}
+
+test "the old template's gap has to keep its runs short" with scenarios {
+  clinic = `
+    {"opens": "09:00", "closes": "11:00", "breaks": [{"from": "09:45", "to": "10:00"}],
+     "visit_types": [
+      {"name": "Follow-up", "count": 4, "slot_minutes": 15, "mean_minutes": 15,
+       "spread_minutes": 0, "most_in_a_row": 2}]}
+    `
+
+  with_clinic(clinic, () => {
+    expect run_command("clinic.json --search-days 1 --test-days 1 --tries 0") == CommandResult {
+      stdout: """
+        Keep the old template. The new one scored no better on 1 test day that the search never saw.
+
+        09:00-09:15  Follow-up
+        09:20-09:35  Follow-up
+        09:45-10:00  (break)
+        10:00-10:15  Follow-up
+        10:20-10:35  Follow-up
+
+        Minutes per day  Old (5-minute gaps)   New
+        Waiting                          0.0   0.0
+        Idle                            20.0  20.0
+        Overtime                         0.0   0.0
+        Score                           20.0  20.0
+
+        Score = 1 x waiting + 1 x idle + 2 x overtime. Lower is better.
+
+        """,
+    }
+  })
+}
+
+test "a slot is delayed to keep two fixed ones apart" with scenarios {
+  clinic = `
+    {"opens": "09:00", "closes": "10:00", "breaks": [],
+     "visit_types": [
+      {"name": "Follow-up", "count": 2, "slot_minutes": 15, "mean_minutes": 20,
+       "spread_minutes": 0, "fixed_starts": ["09:45", "09:15"], "most_in_a_row": 1},
+      {"name": "Refill", "count": 1, "slot_minutes": 15, "mean_minutes": 10, "spread_minutes": 0}]}
+    `
+
+  with_clinic(clinic, () => {
+    expect run_command("clinic.json --search-days 1 --test-days 1 --tries 300") == CommandResult {
+      stdout: """
+        Keep the old template. The new one scored no better on 1 test day that the search never saw.
+
+        09:15-09:30  Follow-up
+        09:30-09:45  Refill
+        09:45-10:00  Follow-up
+
+        Minutes per day  Old (no gaps)   New
+        Waiting                    5.0   5.0
+        Idle                      15.0  15.0
+        Overtime                   5.0   5.0
+        Score                     30.0  30.0
+
+        Score = 1 x waiting + 1 x idle + 2 x overtime. Lower is better.
+
+        """,
+    }
+  })
+}
+
+test "a new template keeps all three kinds of rule" with scenarios {
+  clinic = `
+    {"opens": "09:00", "closes": "11:00", "breaks": [],
+     "visit_types": [
+      {"name": "Follow-up", "count": 1, "slot_minutes": 15, "mean_minutes": 15,
+       "spread_minutes": 0, "fixed_starts": ["09:40"]},
+      {"name": "New patient", "count": 2, "slot_minutes": 30, "mean_minutes": 35,
+       "spread_minutes": 0, "most_in_a_row": 1},
+      {"name": "Refill", "count": 2, "slot_minutes": 10, "mean_minutes": 5, "spread_minutes": 0,
+       "windows": [{"from": "09:30", "to": "09:40"}, {"from": "10:05", "to": "11:00"}]}]}
+    `
+
+  with_clinic(clinic, () => {
+    expect run_command("clinic.json --search-days 1 --test-days 1 --tries 3000") == CommandResult {
+      stdout: """
+        Use the new template. It scored better on 1 test day that the search never saw.
+
+        09:00-09:30  New patient
+        09:30-09:40  Refill
+        09:40-09:55  Follow-up
+        09:55-10:25  New patient
+        10:30-10:40  Refill
+
+        Minutes per day  Old (no gaps)  New
+        Waiting                    5.0  5.0
+        Idle                       5.0  0.0
+        Overtime                   0.0  0.0
+        Score                     10.0  5.0
+
+        Score = 1 x waiting + 1 x idle + 2 x overtime. Lower is better.
+
+        """,
+    }
+  })
+}
+
+test "rules that no template keeps exit with 1" with scenarios {
+  clinic = `
+    {"opens": "09:00", "closes": "17:00", "breaks": [],
+     "visit_types": [
+      {"name": "New patient", "count": 3, "slot_minutes": 30, "mean_minutes": 30,
+       "spread_minutes": 0, "most_in_a_row": 2}]}
+    `
+
+  with_clinic(clinic, () => {
+    expect run_command("clinic.json --search-days 1 --test-days 1 --tries 0")
+      == CommandResult { exit_code: 1, stderr: "spacing: no template keeps the booking rules\n" }
+  })
+}
+
+test "a fixed slot across a break exits with 1" with scenarios {
+  clinic = `
+    {"opens": "09:00", "closes": "12:00", "breaks": [{"from": "10:30", "to": "10:45"}],
+     "visit_types": [
+      {"name": "Refill", "count": 1, "slot_minutes": 10, "mean_minutes": 8, "spread_minutes": 0},
+      {"name": "Intake", "count": 2, "slot_minutes": 30, "mean_minutes": 30, "spread_minutes": 0,
+       "fixed_starts": ["10:15"]}]}
+    `
+
+  with_clinic(clinic, () => {
+    expect run_command("clinic.json --search-days 1 --test-days 1 --tries 0") == CommandResult {
+      exit_code: 1,
+      stderr: "spacing: \"Intake\": the fixed slot at 10:15 overlaps the break 10:30-10:45\n",
+    }
+  })
+}
+
+test "more fixed starts than visits exit with 1" with scenarios {
+  clinic = `
+    {"opens": "09:00", "closes": "12:00", "breaks": [],
+     "visit_types": [
+      {"name": "Intake", "count": 1, "slot_minutes": 30, "mean_minutes": 30, "spread_minutes": 0},
+      {"name": "Refill", "count": 1, "slot_minutes": 10, "mean_minutes": 8, "spread_minutes": 0,
+       "fixed_starts": ["09:00", "11:00"]}]}
+    `
+
+  with_clinic(clinic, () => {
+    expect run_command("clinic.json --search-days 1 --test-days 1 --tries 0") == CommandResult {
+      exit_code: 1,
+      stderr: "spacing: \"Refill\": it has more fixed starts than its count of 1\n",
+    }
+  })
+}
