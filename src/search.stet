@@ -28,6 +28,7 @@ pub fn improve(sample: Sample, start: Template, tries: Size) -> Template {
   claim if succeeds { identical(result.clinic, start.clinic) }
   claim if succeeds { moves.random_move.calls.size == tries }
   claim before Sample.play(days, _) { days.numbers == sample.numbers }
+  claim before Sample.play(_, played) { identical(played.clinic, start.clinic) }
 
   // The start and the result were both played, and nothing that was played beat the result.
   claim if succeeds {

@@ -9,6 +9,10 @@ pub data Uniform { gap: Minute, template: Template }
 
 // Returns the old templates to choose from, with the smallest gap first. There's at least one.
 pub fn choices(clinic: Frozen<Clinic>) -> List<Uniform> {
+  claim if succeeds {
+    every choice in result { identical(choice.template.clinic, clinic) }
+  }
+
   var listed = List<Slot>()
   for kind, visit in clinic.visit_types {
     listed.grow_by(visit.count - visit.fixed_starts.size, Slot { kind, start: 0 })
@@ -21,6 +25,8 @@ pub fn choices(clinic: Frozen<Clinic>) -> List<Uniform> {
 
 // Leaves out a gap whose template doesn't fit, breaks a rule or is the same as the one before.
 fn with_each_gap(clinic: Frozen<Clinic>, unfixed: [Slot]) -> List<Uniform> {
+  claim every choice in result { identical(choice.template.clinic, clinic) }
+
   openings = clinic.openings()
   var found = List<Uniform>()
   for gap in 0..clinic.hours.end - clinic.hours.start by clinic.step {

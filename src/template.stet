@@ -118,7 +118,15 @@ fn is_one_at_a_time(clinic: Clinic, slots: [Slot]) -> Bool {
   true
 }
 
+fn is_in_windows(clinic: Clinic, slots: [Slot]) -> Bool {
+  claim result == keeps_windows(clinic, slots)
+
+  slots.all(slot => clinic.visit_types[slot.kind].allows_start(slot.start))
+}
+
 fn has_fixed_slots(clinic: Clinic, slots: [Slot]) -> Bool {
+  claim result == keeps_fixed_starts(clinic, slots)
+
   for kind, visit in clinic.visit_types {
     if not visit.fixed_starts.all(start => slots.has(Slot { kind, start })) { return false }
   }
@@ -127,8 +135,14 @@ fn has_fixed_slots(clinic: Clinic, slots: [Slot]) -> Bool {
 }
 
 fn has_short_runs(clinic: Clinic, slots: [Slot]) -> Bool {
+  claim result == keeps_run_limits(clinic, slots)
+
   var run = 0
   for at, slot in slots {
+    invariant if at > 0 and clinic.visit_types.get(slots[at - 1].kind) is some(visit) {
+      visit.most_in_a_row is none or run == run_at(clinic, slots, at - 1)
+    }
+
     most = clinic.visit_types[slot.kind].most_in_a_row else continue
     is_same_run = at > 0
       and slots[at - 1].kind == slot.kind
@@ -150,7 +164,7 @@ pub fn Template.of(clinic: Frozen<Clinic>, slots: [Slot]) -> Template? {
   if has_requested_visits(clinic, slots)
       and slots.all(slot => is_bookable(clinic, slot))
       and is_one_at_a_time(clinic, slots)
-      and slots.all(slot => clinic.visit_types[slot.kind].allows_start(slot.start))
+      and is_in_windows(clinic, slots)
       and has_fixed_slots(clinic, slots)
       and has_short_runs(clinic, slots) {
     Template { clinic, slots: copy slots }
@@ -175,4 +189,26 @@ pub proof fn nobody_is_booked_in_time_off(template: Template, at: Int, minute: I
 pub proof fn no_minute_is_booked_twice(template: Template, first: Int, second: Int, minute: Int) {
   require is_booked(template, first, minute), is_booked(template, second, minute)
   claim first == second
+}
+
+// However far apart they are, more slots of a type than its limit always have a break among them.
+pub proof fn no_run_is_too_long(template: Template, kind: Size, first: Size, last: Size) {
+  require first <= last < template.slots.size and kind < template.clinic.visit_types.size
+  require every at in first..=last { template.slots[at].kind == kind }
+  require template.clinic.visit_types[kind].most_in_a_row is some(most) and last - first >= most
+  claim any pause in template.clinic.breaks {
+    template.slots[first].start <= pause.start < template.slots[last].start
+  }
+
+  run_grows(template, first, last)
+}
+
+proof fn run_grows(template: Template, first: Size, last: Size) {
+  require first <= last < template.slots.size
+  require every at in first..=last { template.slots[at].kind == template.slots[first].kind }
+  claim template.slots[first].start <= template.slots[last].start
+  claim run_at(template.clinic, template.slots, last) > last - first
+    or template.clinic.has_break_between(template.slots[first].start, template.slots[last].start)
+
+  if first < last { run_grows(template, first, last - 1) }
 }

@@ -95,6 +95,11 @@ pub fn Trial.run(clinic: Frozen<Clinic>, plan: Plan) -> Trial {
   claim search.improve.calls.size <= 1
   claim never uses Days.invent except [Sample.invent]
 
+  // Whatever is scored is a Template of this clinic, and so keeps its booking rules.
+  claim before Sample.play(_, template) { identical(template.clinic, clinic) }
+  claim before Days.best_uniform_gap(_, _, _, _) { not clinic.has_booking_rules() }
+  claim never uses Days.play except [Sample.play]
+
   search_days = Sample.invent(clinic, plan.search_numbers())
   uniform = search_days.best_uniform()
   shaped = search.improve(search_days, uniform.template, plan.tries)
