@@ -85,6 +85,17 @@ pub spec fn covers(spans: [Span], minute: Int) -> Bool {
   any span in spans { span.start <= minute < span.end }
 }
 
+pub spec fn fits_in(spans: [Span], start: Int, length: Int) -> Bool {
+  any span in spans { span.start <= start and start + length <= span.end }
+}
+
+// They're in order, and no two touch.
+pub spec fn are_apart(spans: [Span]) -> Bool {
+  every later in 0..spans.size {
+    every at in 0..later { spans[at].end < spans[later].start }
+  }
+}
+
 pub spec fn Clinic.has_breaks_within_hours(self) -> Bool {
   every pause in @breaks { @hours.start <= pause.start and pause.end <= @hours.end }
 }
@@ -106,23 +117,23 @@ pub fn Clinic.sessions(self) -> List<Span> {
 
 // Returns the stretches of `whole` that no part covers, in order.
 fn without(whole: Span, parts: [Span]) -> List<Span> {
-  claim if every part in parts { part.start <= whole.end } {
-    every minute: Int {
-      covers(result, minute) == (whole.start <= minute < whole.end and not covers(parts, minute))
-    }
+  claim are_apart(result)
+  claim every minute: Int {
+    covers(result, minute) == (whole.start <= minute < whole.end and not covers(parts, minute))
   }
-
-  claim every at in 1..result.size { result[at - 1].end < result[at].start }
 
   var rest = List<Span>(), start = whole.start
   sorted = parts.sorted_by(part => part.start)
   for at, part in sorted {
     invariant whole.start <= start and every done in sorted[..at] { done.end <= start }
+    invariant are_apart(rest) and every span in rest { span.end < start }
     invariant every minute: Int {
-      covers(rest, minute) == (whole.start <= minute < start and not covers(sorted, minute))
+      covers(rest, minute)
+        == (whole.start <= minute < min(start, whole.end) and not covers(sorted, minute))
     }
 
-    if start < part.start { rest.push(Span { start, end: part.start }) }
+    end = min(part.start, whole.end)
+    if start < end { rest.push(Span { start, end }) }
     start = max(start, part.end)
   }
 
@@ -136,18 +147,46 @@ pub fn Clinic.has_booking_rules(self) -> Bool {
   })
 }
 
+pub spec fn Clinic.is_fixed_minute(self, minute: Int) -> Bool {
+  any visit in @visit_types {
+    any start in visit.fixed_starts { start <= minute < start + visit.slot_minutes }
+  }
+}
+
+pub spec fn Clinic.is_open_for(self, visit: VisitType, minute: Int) -> Bool {
+  @hours.start <= minute < @hours.end
+    and visit.allows_minute(minute)
+    and not covers(@breaks, minute)
+    and not @is_fixed_minute(minute)
+}
+
+pub spec fn Clinic.are_openings_for(self, visit: VisitType, spans: [Span]) -> Bool {
+  are_apart(spans) and every minute: Int { covers(spans, minute) == @is_open_for(visit, minute) }
+}
+
 // Returns each kind's openings, which are the stretches that its unfixed slots can go in. They're
 // its windows without the breaks and the fixed slots, in order.
 pub fn Clinic.openings(self) -> List<List<Span>> {
-  fixed = @visit_types.flat_map(visit => {
-    visit.fixed_starts.map(start => Span { start, end: start + visit.slot_minutes })
-  })
+  claim result.size == @visit_types.size
+  claim every kind, visit in @visit_types { @are_openings_for(visit, result[kind]) }
 
-  @visit_types.map(visit => {
-    var closed = without(@hours, visit.windows else [@hours])
-    closed.extend(@breaks)
-    closed.extend(fixed)
-    without(@hours, closed)
+  fixed = @fixed_spans()
+  @visit_types.map(visit => @openings_for(visit, fixed))
+}
+
+fn Clinic.openings_for(self, visit: VisitType, fixed: [Span]) -> List<Span> {
+  proved require every minute: Int { covers(fixed, minute) == @is_fixed_minute(minute) }
+  claim @are_openings_for(visit, result)
+
+  outside_windows = without(@hours, visit.windows else [@hours])
+  without(@hours, outside_windows + @breaks + fixed)
+}
+
+fn Clinic.fixed_spans(self) -> List<Span> {
+  claim every minute: Int { covers(result, minute) == @is_fixed_minute(minute) }
+
+  @visit_types.flat_map(visit => {
+    visit.fixed_starts.map(start => Span { start, end: start + visit.slot_minutes })
   })
 }
 
@@ -157,6 +196,16 @@ pub fn Clinic.has_break_between(self, from: Int, to: Int) -> Bool {
 
 // Returns the first start from `earliest` on at which a slot fits in a session.
 pub fn first_fit(sessions: [Span], earliest: Int, length: Int) -> Int? {
+  claim if result is some(first) { earliest <= first and fits_in(sessions, first, length) }
+  claim every start: Int {
+    if are_apart(sessions)
+        and length > 0
+        and earliest <= start
+        and fits_in(sessions, start, length) {
+      result is some(first) and first <= start
+    }
+  }
+
   session = try sessions.first_where(span => max(earliest, span.start) + length <= span.end)
   max(earliest, session.start)
 }

@@ -9,15 +9,19 @@ pub data Slot { kind: Size, start: Minute }
 pub type Template { pub readonly clinic: Frozen<Clinic>, pub readonly slots: List<Slot> }
   claim keeps_rules(@clinic, @slots)
 
-spec fn end_of(clinic: Clinic, slot: Slot) -> Int {
+pub spec fn end_of(clinic: Clinic, slot: Slot) -> Int {
   slot.start + (clinic.visit_types.get(slot.kind)?.slot_minutes else 0)
 }
 
-spec fn keeps_rules(clinic: Clinic, slots: [Slot]) -> Bool {
+pub spec fn keeps_rules(clinic: Clinic, slots: [Slot]) -> Bool {
   fits_the_day(clinic, slots)
     and keeps_windows(clinic, slots)
     and keeps_fixed_starts(clinic, slots)
     and keeps_run_limits(clinic, slots)
+}
+
+pub spec fn has_no_template(clinic: Clinic) -> Bool {
+  every slots: List<Slot> { not keeps_rules(clinic, slots) }
 }
 
 spec fn fits_the_day(clinic: Clinic, slots: [Slot]) -> Bool {
@@ -58,7 +62,7 @@ spec fn keeps_run_limits(clinic: Clinic, slots: [Slot]) -> Bool {
 }
 
 // How many slots of one type follow one another, up to and including the one at `at`.
-spec fn run_at(clinic: Clinic, slots: [Slot], at: Int) -> Int {
+pub spec fn run_at(clinic: Clinic, slots: [Slot], at: Int) -> Int {
   claim result >= 1
 
   if 0 < at < slots.size
@@ -80,9 +84,22 @@ pub fn Slot.is_fixed(self, clinic: Clinic) -> Bool {
 
 // Returns the slots that every template has, in order.
 pub fn fixed_slots(clinic: Clinic) -> List<Slot> {
+  claim every slot: Slot { result.has(slot) == slot.is_fixed(clinic) }
+  claim every kind, visit in clinic.visit_types {
+    result.count(slot => slot.kind == kind) == visit.fixed_starts.size
+  }
+
   var slots = List<Slot>()
   for kind, visit in clinic.visit_types {
-    for start in visit.fixed_starts { slots.push(Slot { kind, start }) }
+    invariant every slot: Slot {
+      slots.has(slot) == (slot.kind < kind and slot.is_fixed(clinic))
+    }
+
+    invariant every done in 0..kind {
+      slots.count(slot => slot.kind == done) == clinic.visit_types[done].fixed_starts.size
+    }
+
+    slots.append(visit.fixed_starts.map(start => Slot { kind, start }))
   }
 
   slots.sorted_by(slot => slot.start)
