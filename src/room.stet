@@ -1,7 +1,7 @@
 // Says how much of a day is left for groups of visit types. Without it, a search would only notice
 // that the morning's types no longer fit once it had tried every order of the afternoon.
 
-import ./clinic { Clinic, Length, Minute, Span, are_apart, first_fit, fits_in, minutes_per_day }
+import ./clinic { Clinic, Length, Span, are_apart, first_fit, fits_in, minutes_per_day }
 
 // `room[time]` is the most minutes that unfixed slots of these kinds can fill from that time on.
 pub data Group { kinds: List<Size>, room: List<Int> }
@@ -115,9 +115,4 @@ spec fn counts_slot(
   } else {
     true
   }
-}
-
-// `left` is how many unfixed slots of each kind have to be booked from `free_at` on.
-pub fn Group.has_room(self, clinic: Clinic, left: [Int], free_at: Minute) -> Bool {
-  @kinds.sum(kind => left[kind] * clinic.visit_types[kind].slot_minutes) <= @room[free_at]
 }

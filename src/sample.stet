@@ -1,10 +1,11 @@
 // Invented days for one clinic, and what the old module can do with them.
 
+import ./arranging { ArrangingError }
 import ./clinic { Clinic, Weights }
 import ./old_module { Days, Totals }
 import ./packing
 import ./spacing { Uniform, choices }
-import ./template { Template }
+import ./template { Template, has_no_template }
 
 pub type DayCount = Int where it >= 1
 
@@ -45,6 +46,7 @@ pub fn Sample.play(self, template: Template) -> Totals {
 
 pub fn Sample.best_uniform(self) -> Uniform {
   claim if succeeds { identical(result.template.clinic, @clinic) }
+  claim if fails ArrangingError.impossible { has_no_template(@clinic) }
 
   // The old module gets a fair chance: the clinic's own step and weights, and its choice is kept.
   claim before Days.best_uniform_gap(_, order, step, weights) {

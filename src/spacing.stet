@@ -1,8 +1,8 @@
 // Spaces the old template for a clinic that has booking rules, which the old module doesn't know.
 
-import ./arranging
+import ./arranging { ArrangingError }
 import ./clinic { Clinic, Minute, Span, first_fit }
-import ./template { Slot, Template, with_fixed }
+import ./template { Slot, Template, has_no_template, with_fixed }
 
 // A template with the same gap after every unfixed slot.
 pub data Uniform { gap: Minute, template: Template }
@@ -12,6 +12,8 @@ pub fn choices(clinic: Frozen<Clinic>) -> List<Uniform> {
   claim if succeeds {
     every choice in result { identical(choice.template.clinic, clinic) }
   }
+
+  claim if fails ArrangingError.impossible { has_no_template(clinic) }
 
   var listed = List<Slot>()
   for kind, visit in clinic.visit_types {

@@ -1,10 +1,11 @@
 // Shapes a new template on one set of days, and tests it against the old one on another.
 
+import ./arranging { ArrangingError }
 import ./clinic { Clinic, Minute }
 import ./old_module { Days, Totals }
 import ./sample { DayCount, DayNumbers, Sample, score }
 import ./search
-import ./template { Template }
+import ./template { Template, has_no_template }
 
 pub data Plan { seed: Int, search_days: DayCount, test_days: DayCount, tries: Size }
 
@@ -61,7 +62,7 @@ pub fn Trial.run(clinic: Frozen<Clinic>, plan: Plan) -> Trial {
     identical(result.clinic, clinic) and result.test_days == plan.test_days
   }
 
-  // The old template is the old module's, and the new one is the search's.
+  // The old template has the best uniform gap, and the new one is the search's.
   claim if succeeds {
     any Sample.best_uniform(_) returned chosen {
       chosen.template.slots == result.uniform.template.slots and chosen.gap == result.uniform_gap
@@ -99,6 +100,9 @@ pub fn Trial.run(clinic: Frozen<Clinic>, plan: Plan) -> Trial {
   claim before Sample.play(_, template) { identical(template.clinic, clinic) }
   claim before Days.best_uniform_gap(_, _, _, _) { not clinic.has_booking_rules() }
   claim never uses Days.play except [Sample.play]
+
+  // It only says that no template keeps the booking rules if that's true.
+  claim if fails ArrangingError.impossible { has_no_template(clinic) }
 
   search_days = Sample.invent(clinic, plan.search_numbers())
   uniform = search_days.best_uniform()
