@@ -25,10 +25,7 @@ pub spec fn has_no_template(clinic: Clinic) -> Bool {
 }
 
 spec fn fits_the_day(clinic: Clinic, slots: [Slot]) -> Bool {
-  (every slot in slots { slot.kind < clinic.visit_types.size })
-    and (every kind, visit in clinic.visit_types {
-      slots.count(slot => slot.kind == kind) == visit.count
-    })
+  keeps_counts(clinic, slots)
     and (every slot in slots {
       slot.start % clinic.step == 0
         and clinic.hours.start <= slot.start
@@ -38,6 +35,13 @@ spec fn fits_the_day(clinic: Clinic, slots: [Slot]) -> Bool {
         }
     })
     and every at in 1..slots.size { end_of(clinic, slots[at - 1]) <= slots[at].start }
+}
+
+spec fn keeps_counts(clinic: Clinic, slots: [Slot]) -> Bool {
+  (every slot in slots { slot.kind < clinic.visit_types.size })
+    and every kind, visit in clinic.visit_types {
+      slots.count(slot => slot.kind == kind) == visit.count
+    }
 }
 
 spec fn keeps_windows(clinic: Clinic, slots: [Slot]) -> Bool {
@@ -112,6 +116,8 @@ pub fn with_fixed(clinic: Clinic, take slots: List<Slot>) -> List<Slot> {
 }
 
 fn has_requested_visits(clinic: Clinic, slots: [Slot]) -> Bool {
+  claim result == keeps_counts(clinic, slots)
+
   for kind, visit in clinic.visit_types {
     if slots.count(slot => slot.kind == kind) != visit.count { return false }
   }
