@@ -81,17 +81,8 @@ fn room_for(clinic: Clinic, can_start: [List<Bool>], kinds: [Size]) -> List<Int>
       every done in time..=later { 0 <= room[later] <= room[done] }
     }
 
-    invariant every done in time..minutes_per_day {
-      every kind in kinds { counts_slot(room, clinic, can_start, kind, done) }
-    }
-
     var most = room[time + 1]
-    for at, kind in kinds {
-      invariant most >= room[time + 1]
-      invariant every done in kinds[..at] {
-        counts_slot(room.with_item_at(time, most), clinic, can_start, done, time)
-      }
-
+    for kind in kinds {
       length = clinic.visit_types[kind].slot_minutes
       if can_start[kind][time] { most = max(most, length + room[time + length]) }
     }

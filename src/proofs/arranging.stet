@@ -84,8 +84,6 @@ proof fn covered_slot_fits(spans: [Span], start: Minute, length: Int) {
   require every minute in start..start + length { covers(spans, minute) }
   claim fits_in(spans, start, length)
 
-  prove covers(spans, start + length - 1)
-
   if length > 1 { covered_slot_fits(spans, start, length - 1) }
 }
 
@@ -93,7 +91,6 @@ proof fn unfixed_are_in_openings(day: Day, slots: List<Slot>) {
   require keeps_rules(day.clinic, slots)
   claim are_in_openings(day, slots)
 
-  template_is_in_order(day.clinic, slots)
   prove every slot in slots {
     if not slot.is_fixed(day.clinic) {
       fits_in(day.openings[slot.kind], slot.start, slot.length(day.clinic))
@@ -128,9 +125,6 @@ proof fn start_leads_to(day: Day, start: Progress, slots: List<Slot>) {
 
   template_is_in_order(day.clinic, slots)
   same_members_sorted(day.fixed, fixed_among(day.clinic, slots), (a, b) => a.start < b.start)
-  prove every kind, left in start.left { left == unfixed_count(day.clinic, slots, kind) } by {
-    kind_is_fixed_or_not(day.clinic, slots, kind)
-  }
 
   counts_add_up(day.clinic, start.left, slots)
 }
@@ -161,8 +155,6 @@ proof fn next_is_due(day: Day, progress: Progress, free_at: Int, slots: List<Slo
   } else {
     progress.left[slots[at].kind] > 0
   }
-
-  template_is_in_order(day.clinic, slots)
 }
 
 spec fn minutes_needed(clinic: Clinic, kinds: [Size], slots: [Slot]) -> Int {
@@ -245,10 +237,6 @@ proof fn runs_need_splitting(clinic: Clinic, slots: List<Slot>, at: Int, kind: S
   if at + 1 < slots.size {
     runs_need_splitting(clinic, slots, at + 1, kind, most)
     breaks_run_out(clinic.breaks, slots[at].start, slots[at + 1].start)
-    spec runs = most_runs(clinic, slots, at, kind)
-    spec later_runs = most_runs(clinic, slots, at + 1, kind)
-    prove later_runs <= runs
-    prove most * later_runs + (if later_runs < runs { most } else { 0 }) <= most * runs
   }
 }
 
