@@ -64,9 +64,10 @@ The time taken grows with slots x search days x tries. All days are kept in memo
 bytes for each day and 40 more for each of its visits.
 
 It exits with 0 whichever template wins, 1 if the clinic's file is wrong or its slots can't be
-fitted, 2 for a wrong option, a file that can't be read or a report that can't be written, and 3 if
-the Python module raises an error or returns a template that breaks a rule. If Python's process is
-killed, as it may be when memory runs out, the command prints no report and exits with 101.
+fitted to its breaks and booking rules, 2 for a wrong option, a file that can't be read or a report
+that can't be written, and 3 if the Python module raises an error or returns a template that breaks
+a rule. If Python's process is killed, as it may be when memory runs out, the command prints no
+report and exits with 101.
 
 ## The clinic's file
 Start from [examples/clinic.json](examples/clinic.json).
@@ -83,6 +84,36 @@ Start from [examples/clinic.json](examples/clinic.json).
 | `mean_minutes`, `spread_minutes` | | The average and the standard deviation of how long it really takes. |
 | `no_show_percent` | 0 | How often the caller doesn't turn up. |
 
+### Booking rules
+A visit type may also have any of these fields, and both templates keep them. They govern booked
+slots, and not how long calls really run.
+
+| Field, with an example | |
+|-|-|
+| `"windows": [{"from": "09:00", "to": "12:00"}]` | Every minute of each of its slots lies in a window. Windows may come in any order, touch, overlap or span a break, and a slot may straddle two that touch. |
+| `"fixed_starts": ["09:35"]` | One of its slots starts at each of these times. They're part of its count, and obey every other rule. |
+| `"most_in_a_row": 2` | No more of its slots than this follow one another. Only a break or another type's slot ends a run. Free time doesn't. |
+
+[examples/booking_rules.json](examples/booking_rules.json) is the clinic above with these three
+rules, for its refills, follow-ups and new patients in turn. Its new template scores 159.0.
+
+The old module doesn't know these rules, so the command spaces the old template itself. Fixed slots
+go first, and the others go around them in the file's order, as early as the gap and their windows
+allow. If no gap keeps the rules in that order, the slots are reordered or delayed first. The search
+can move a slot past a fixed one, and into any of its windows.
+
+These are refused, with the visit type's name:
+- an empty list of windows, or a window that's outside the hours, is off the step or doesn't end
+  after it starts
+- more fixed starts than the count
+- a fixed slot that's off the step, is outside the hours or its windows, or overlaps a break or
+  another fixed slot
+- a `most_in_a_row` below 1
+
+If the day has enough minutes but the rules can't all be kept, the command says "no template keeps
+the booking rules". With over 30 visits or over four types, it may say that it gave up, and then
+there may or may not be a template.
+
 ## What's proved
 The proofs stop where Python starts. They cover what it's asked and what's done with its answers,
 but not the answers themselves. Nor do they say that a run succeeds.
@@ -91,10 +122,16 @@ but not the answers themselves. Nor do they say that a run succeeds.
   break or of closed time, and no minute is booked twice. These rules are checked at run time, on
   every template that Python or the search proposes, and it's proved that the check is exact and
   can't be skipped.
-- A run has at most one trial. It uses the hours, breaks, step, visit types and weights that were
-  decoded from the file, and just the seed, numbers of days and tries that the options give.
-- Python is given those same visit types, step and weights. The working time that it's given is
-  exactly the open minutes that no break covers.
+- That check covers the booking rules too, and is exact for them: windows, fixed starts and runs.
+  In a clinic that has any, no template is scored or printed until it has passed.
+- A trial only ends in "no template keeps the booking rules" if no slots at all would pass that
+  check, in any order and at any times. That holds for a day of any size. Turning that ending into
+  its message and exit code is only tested.
+- A run has at most one trial. It uses the hours, breaks, step, visit types, booking rules and
+  weights that were decoded from the file, and just the seed, numbers of days and tries that the
+  options give.
+- Python is given those same visit types, and when it chooses the gap, that step and those weights.
+  The working time that it's given is exactly the open minutes that no break covers.
 - The search starts from the old template, and returns one that scored at least as well on the
   search days as any that it played, including the old one.
 - The totals that are compared come from playing both templates on test days with the same seed and
@@ -110,8 +147,9 @@ but not the answers themselves. Nor do they say that a run succeeds.
 - Inventing days: lengths are log-normal and independent, with the mean, spread and no-shows that
   were asked for, and no two of a default run's 5,400 days are alike when visits vary widely.
 - The day player, which is compared with a minute-by-minute model, and that it plays every day once.
-- The old module's gap and the report's figures. test/figures.py works them out again for three
-  full-sized runs, including the one above, with a model that shares only the invented days.
+- The old template's gap and the report's figures. test/figures.py works them out again for four
+  full-sized runs, including the one above and one with booking rules, with a model that shares only
+  the invented days. On tiny days with rules, every gap's template is compared with a model too.
 - Decoding the clinic's file and the options, their defaults, the refusals and exit codes, and the
   rest of the report's words.
 - That the search shifts blocks of every size both ways by the clinic's step, and reorders them, and
@@ -119,3 +157,6 @@ but not the answers themselves. Nor do they say that a run succeeds.
 - That a day which can be booked is booked, and that the search finds good templates. On small
   days, both are compared with trying every possibility. Booking is also tested on 100 large days
   with no minute to spare, but it may still give up on such a day.
+- That the same holds with booking rules, on tiny days and, for booking, on 100 days of 45 visits,
+  and that the search reaches far windows and passes fixed slots.
+- That the command doesn't give up on a day with at most 30 visits and four types.

@@ -26,6 +26,10 @@ def minute_at(clock):
     return int(hours) * 60 + int(minutes)
 
 
+def minutes_in(periods):
+    return {m for each in periods for m in range(minute_at(each["from"]), minute_at(each["to"]))}
+
+
 class Model:
     """A clinic, as its file describes it. A template is a list of (start, name)."""
 
@@ -34,8 +38,13 @@ class Model:
         self.weights = {"waiting": 1, "idle": 1, "overtime": 2, **clinic.get("weights", {})}
         self.visits = [each for each in clinic["visit_types"] for _ in range(each["count"])]
         self.working = set(range(minute_at(clinic["opens"]), minute_at(clinic["closes"])))
-        for pause in clinic["breaks"]:
-            self.working -= set(range(minute_at(pause["from"]), minute_at(pause["to"])))
+        self.working -= minutes_in(clinic["breaks"])
+        self.types = {each["name"]: each for each in clinic["visit_types"]}
+        self.fixed = [
+            (minute_at(start), name)
+            for name, each in self.types.items()
+            for start in each.get("fixed_starts", [])
+        ]
         is_working = (second // 60 in self.working for second in range(86400))
         self.running_total = list(itertools.accumulate(is_working, initial=0))
 
@@ -70,17 +79,39 @@ class Model:
                 totals["overtime"] += length - (before(ended) - before(began))
         return {**totals, "score": sum(self.weights[row] * totals[row] for row in totals)}
 
+    def minutes_of(self, start, name):
+        return set(range(start, start + self.types[name]["slot_minutes"]))
+
+    def allowed_minutes(self, name):
+        visit = self.types[name]
+        return self.working & minutes_in(visit["windows"]) if "windows" in visit else self.working
+
+    def keeps_booking_rules(self, template):
+        run = []
+        for start, name in template:
+            goes_on = run and run[0][1] == name and self.working.issuperset(range(run[0][0], start))
+            run = [*run, (start, name)] if goes_on else [(start, name)]
+            if len(run) > self.types[name].get("most_in_a_row", len(template)):
+                return False
+            if not self.minutes_of(start, name) <= self.allowed_minutes(name):
+                return False
+        return set(self.fixed) <= set(template)
+
     def uniform(self, gap):
-        """Returns the visits in the file's order with this gap, or None if they don't fit."""
-        template, start = [], 0
-        for visit in self.visits:
-            while not self.working.issuperset(range(start, start + visit["slot_minutes"])):
-                start += 1
-                if start >= 1440:
-                    return None
-            template.append((start, visit["name"]))
-            start += visit["slot_minutes"] + gap
-        return template
+        """Returns the visits in the file's order with this gap, or None if it's passed over."""
+        template, start = list(self.fixed), 0
+        taken = {minute for slot in self.fixed for minute in self.minutes_of(*slot)}
+        for name, visit in self.types.items():
+            free = self.allowed_minutes(name) - taken
+            for _ in range(visit["count"] - len(visit.get("fixed_starts", []))):
+                while not self.minutes_of(start, name) <= free:
+                    start += 1
+                    if start >= 1440:
+                        return None
+                template.append((start, name))
+                start += visit["slot_minutes"] + gap
+        template.sort()
+        return template if self.keeps_booking_rules(template) else None
 
     def best_gap(self, days):
         gaps = [gap for gap in range(0, 1440, self.step) if self.uniform(gap)]
@@ -111,19 +142,24 @@ AWKWARD = {
 }
 
 
+def template_in(report):
+    entries = [(minute_at(line[:5]), line[13:]) for line in report.split("\n\n")[1].splitlines()]
+    return [(start, name) for start, name in entries if name != "(break)"]
+
+
 class Reports(unittest.TestCase):
     def checked_report(self, clinic, **options):
         """Runs the program, checks its report against the model, and returns it."""
         pathlib.Path("clinic.json").write_text(json.dumps(clinic))
         flags = [f"--{name.replace('_', '-')}={value}" for name, value in options.items()]
         report = subprocess.check_output([os.environ["PROGRAM"], "clinic.json", *flags], text=True)
-        verdict, timetable, table, _ = report.split("\n\n")
-        entries = [(minute_at(line[:5]), line[13:]) for line in timetable.splitlines()]
-        shown = [(start, name) for start, name in entries if name != "(break)"]
+        verdict, _, table, _ = report.split("\n\n")
+        shown = template_in(report)
         heading, *rows = [re.split("  +", line) for line in table.splitlines()]
 
         plan = {"seed": 1, "search_days": 400, "test_days": 5000, **options}
         model = Model(clinic)
+        self.assertTrue(model.keeps_booking_rules(shown), report)
         gap = model.best_gap(model.invent(plan["seed"], range(-plan["search_days"], 0)))
         test_days = model.invent(plan["seed"], range(plan["test_days"]))
 
@@ -156,6 +192,22 @@ class Reports(unittest.TestCase):
     def test_a_template_that_only_suits_its_search_day_isnt_shown(self):
         report = self.checked_report(AWKWARD, seed=2, search_days=1)
         self.assertTrue(report.startswith("Keep the old template."), report)
+
+    def test_an_awkward_clinic_with_booking_rules(self):
+        long, unbooked, short = AWKWARD["visit_types"]
+        windows = [{"from": "11:03", "to": "13:11"}, {"from": "08:41", "to": "11:03"}]
+        long = {**long, "fixed_starts": ["11:17"], "most_in_a_row": 2}
+        visit_types = [long, unbooked, {**short, "windows": windows, "most_in_a_row": 4}]
+        report = self.checked_report({**AWKWARD, "visit_types": visit_types}, tries=2000)
+        self.assertTrue(report.startswith("Use the new template."), report)
+
+    def test_the_example_with_booking_rules_keeps_them_and_scores_what_the_readme_says(self):
+        path = PROJECT / "examples/booking_rules.json"
+        shown = template_in(subprocess.check_output([os.environ["PROGRAM"], path], text=True))
+        model = Model(json.loads(path.read_text()))
+        self.assertTrue(model.keeps_booking_rules(shown), shown)
+        score = model.play(shown, model.invent(1, range(5000)))["score"] / 60 / 5000
+        self.assertIn(f"scores {score:.1f}", (PROJECT / "README.md").read_text())
 
 
 if __name__ == "__main__":

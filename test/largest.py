@@ -50,3 +50,38 @@ lengths = [*range(2, 38, 2), 14]
 visit_types = [visit_type(f"type{at}", each) for at, each in enumerate(lengths)]
 result = run(visit_types, [119, 239, *range(359, 1440)])
 assert result.returncode == 1 and "no order of the slots fits" in result.stderr, result
+
+
+def with_window(visit, start, end):
+    return {**visit, "windows": [{"from": clock(start), "to": clock(end)}]}
+
+
+# Every minute has its own type, which a window or a fixed start puts in the opposite order.
+names = [f"type{minute}" for minute in range(1440)]
+visit_types = [with_window(visit_type(name, 1), at, at + 1) for at, name in enumerate(names)]
+for at in range(0, 1440, 3):
+    visit_types[at] = {**visit_type(names[at], 1), "fixed_starts": [clock(at)]}
+result = run(visit_types[::-1], [])
+assert [line.split()[1] for line in result.stdout.splitlines() if "  type" in line] == names, result
+
+# Two types take turns all day.
+result = run([{**visit_type(name, 1), "count": 720, "most_in_a_row": 1} for name in names[:2]], [])
+order = [line.split()[1] for line in result.stdout.splitlines() if "  type" in line]
+assert sorted(order[:2]) == names[:2] and order == order[:2] * 720, result
+
+
+def run_doomed(counts):
+    """Nothing is wrong with this day until its last two slots, which are fixed, make a run."""
+    last = {"count": 9, "most_in_a_row": 1, "fixed_starts": ["23:50", "23:55"]}
+    others = [
+        {**visit_type(names[at], 7 + 3 * at), "count": count, "most_in_a_row": 3}
+        for at, count in enumerate(counts)
+    ]
+    return run([*others, {**visit_type("last", 5), **last}], range(50, 1400, 53))
+
+
+# With 30 visits of four types, it has to rule out every order. With many more, it has to stop.
+result = run_doomed([7, 7, 7])
+assert result.returncode == 1 and "no template keeps the booking rules" in result.stderr, result
+result = run_doomed([4] * 10)
+assert result.returncode == 1 and "gave up" in result.stderr, result
