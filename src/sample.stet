@@ -40,6 +40,7 @@ pub fn Sample.invent(clinic: Frozen<Clinic>, numbers: DayNumbers) -> Sample {
 
 pub fn Sample.play(self, template: Template) -> Totals {
   claim if succeeds { Days.play(slots: template.slots) returned result }
+  claim before Days.play(_, slots) { slots == template.slots }
 
   @days.play(template.slots)
 }

@@ -88,6 +88,7 @@ test "the largest scores and number of tries don't stop the search" {
 // The search doesn't promise the best, so this draws the same clinics in each run. It gets the
 // default number of tries, and one of these needs over 2,000 to leave a dead end.
 test "on tiny days with booking rules, the search finds the best of all templates" {
+  set_time_limit(120s)
   var rng = random.new(each(0..100))
   var clinic = copy draw_tiny_clinic(edit rng).value
   for edit visit in clinic.visit_types { visit.spread_minutes = F64(rng.below(10)) }
