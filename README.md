@@ -112,7 +112,7 @@ These are refused, with the visit type's name:
 
 If the day has enough minutes but the rules can't all be kept, the command says "no template keeps
 the booking rules". With over 30 visits or over four types, it may say that it gave up, and then
-there may or may not be a template.
+there may or may not be a template. Giving up can take a few seconds and about 450 MB of memory.
 
 ## What's proved
 The proofs stop where Python starts. They cover what it's asked and what's done with its answers,
