@@ -1,9 +1,10 @@
 # Notes
 
 ## Open questions about the spec
-- **How are larger gaps tried on a rearranged old template?** Taken as: its unfixed slots keep their
-  order, and none starts earlier than it did with no gaps, so a slot that was delayed past a break
-  stays there. The alternative is to keep only the order.
+- **What if the current template breaks the clinic's own rules?** It might have other counts than
+  the visit types, book two callers at once, or break a booking rule. Taken as a mistake in the
+  list, and refused, since rules 1 to 3 and 7 forbid scoring it and rule 10 forbids mending it. The
+  alternative is to score it as it stands, which would take exceptions to those rules.
 
 ## Rules that must always hold
 1. I get exactly as many visits of each type as I asked for.
@@ -14,8 +15,12 @@
 6. I'm only told to change templates if the new one scored better on the test days.
 7. Every template that's scored or printed, old or new, keeps all of my booking rules.
 8. I'm never told that no template keeps my rules when one does.
-9. A clinic with no booking rules gets exactly the answer that it got before there were any, no
-   slower.
+9. A clinic with no booking rules and no current template gets exactly the answer that it got before
+   there were any, no slower.
+10. If I give my current template, the old figures are for that very template. None of its slots is
+    moved, added or dropped.
+11. A clinic that gives no current template gets exactly the answer that it got before it could give
+    one, no slower.
 
 ## Other rules that a user would notice
 - "Scores better" means a strictly lower weighted sum of waiting, idle time and overtime, over all
@@ -31,6 +36,11 @@
 - Callers ring on time, and one clinician sees them in the order booked, never before their slot.
 - A no-show is known as its slot starts, and adds no waiting.
 - Time after the last slot has started isn't idle, so finishing early is rewarded.
+- An empty current template is a mistake, and isn't the same as none. Only the first mistake is
+  reported: one in the rest of the file, then an unknown type, then the earliest slot that can't be
+  booked, then a wrong count or a missing fixed slot, then a run that's too long.
+- A current template is never spaced, packed or rearranged, so the command can't give up on it.
+  Without one, the command makes the old template up, as the lines below say.
 - The file's order is the clinic's old order, even if another would score better. The old template
   books the visit types in it, from opening time. With no booking rules, if that order can't fit
   between the breaks, it gets one that does, with the longest slots tried first.
@@ -44,6 +54,8 @@
   around breaks, each as early as the gap and its windows allow. The gap runs from one unfixed slot
   to the next. A gap whose template doesn't fit or breaks a rule is passed over. If every gap is,
   the slots are reordered or delayed, which counts as no gaps, and larger gaps are tried on that.
+- A rearranged old template keeps its order and its delays when larger gaps are tried. No slot
+  starts earlier than it did with no gaps, so one that was delayed past a break stays there.
 - A mistake in a type's booking rules is refused by the type's name, even if its count is 0, and
   before the day's minutes are added up. The same fixed start twice is an overlap.
 - A clinic with booking rules and enough minutes that can't be booked is told "no template keeps the
