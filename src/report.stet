@@ -12,10 +12,10 @@ pub fn recommendation(trial: Trial) -> Text {
   claim timetable.calls.size == 1
   claim before timetable(shown) {
     if score(trial.shaped.totals, trial.clinic.weights)
-        < score(trial.uniform.totals, trial.clinic.weights) {
+        < score(trial.baseline.totals, trial.clinic.weights) {
       shown.slots == trial.shaped.template.slots
     } else {
-      shown.slots == trial.uniform.template.slots
+      shown.slots == trial.baseline.template.slots
     }
   }
 
@@ -33,24 +33,24 @@ pub fn recommendation(trial: Trial) -> Text {
     "Use the new template. It scored better on {days}.\n\n{timetable(trial.shaped.template)}"
   } else {
     verdict = "Keep the old template. The new one scored no better on {days}."
-    "{verdict}\n\n{timetable(trial.uniform.template)}"
+    "{verdict}\n\n{timetable(trial.baseline.template)}"
   }
 
   "{advice}\n{comparison(trial)}"
 }
 
 fn comparison(trial: Trial) -> Text {
-  uniform = trial.uniform.totals
+  baseline = trial.baseline.totals
   shaped = trial.shaped.totals
   weights = trial.clinic.weights
   gaps = if trial.uniform_gap == 0 { "no gaps" } else { "{trial.uniform_gap}-minute gaps" }
   columns = unicode.format_table(
     [
       ["Minutes per day", "Old ({gaps})", "New"],
-      row(trial, "Waiting", uniform.waiting, shaped.waiting),
-      row(trial, "Idle", uniform.idle, shaped.idle),
-      row(trial, "Overtime", uniform.overtime, shaped.overtime),
-      row(trial, "Score", trial.score_of(trial.uniform), trial.score_of(trial.shaped)),
+      row(trial, "Waiting", baseline.waiting, shaped.waiting),
+      row(trial, "Idle", baseline.idle, shaped.idle),
+      row(trial, "Overtime", baseline.overtime, shaped.overtime),
+      row(trial, "Score", trial.score_of(trial.baseline), trial.score_of(trial.shaped)),
     ],
     [:left, :right, :right],
   )
@@ -59,9 +59,9 @@ fn comparison(trial: Trial) -> Text {
   "{columns}\nScore = {formula}. Lower is better.\n"
 }
 
-fn row(trial: Trial, label: Str, uniform_seconds: i128, shaped_seconds: i128) -> List<Text> {
+fn row(trial: Trial, label: Str, baseline_seconds: i128, shaped_seconds: i128) -> List<Text> {
   averages =
-    [uniform_seconds, shaped_seconds].map(seconds => F64(seconds) / 60.0 / F64(trial.test_days))
+    [baseline_seconds, shaped_seconds].map(seconds => F64(seconds) / 60.0 / F64(trial.test_days))
   [label, averages[0].to_fixed(1), averages[1].to_fixed(1)]
 }
 

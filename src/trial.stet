@@ -42,10 +42,11 @@ pub type Trial {
   pub readonly clinic: Frozen<Clinic>,
   pub readonly test_days: DayCount,
   pub readonly uniform_gap: Minute,
-  pub readonly uniform: Entrant,
+  pub readonly baseline: Entrant,
   pub readonly shaped: Entrant,
 }
-  claim identical(@uniform.template.clinic, @clinic) and identical(@shaped.template.clinic, @clinic)
+  claim identical(@baseline.template.clinic, @clinic)
+    and identical(@shaped.template.clinic, @clinic)
 
 spec fn was_tested(entrant: Entrant, clinic: Frozen<Clinic>, plan: Plan) -> Bool {
   any Sample.play(days, template) returned totals {
@@ -65,7 +66,7 @@ pub fn Trial.run(clinic: Frozen<Clinic>, plan: Plan) -> Trial {
   // The old template has the best uniform gap, and the new one is the search's.
   claim if succeeds {
     any Sample.best_uniform(_) returned chosen {
-      chosen.template.slots == result.uniform.template.slots and chosen.gap == result.uniform_gap
+      chosen.template.slots == result.baseline.template.slots and chosen.gap == result.uniform_gap
     }
   }
 
@@ -75,7 +76,7 @@ pub fn Trial.run(clinic: Frozen<Clinic>, plan: Plan) -> Trial {
 
   // Both templates face the same test days, which were invented as test days.
   claim if succeeds {
-    was_tested(result.uniform, clinic, plan) and was_tested(result.shaped, clinic, plan)
+    was_tested(result.baseline, clinic, plan) and was_tested(result.shaped, clinic, plan)
   }
 
   // Both are chosen on the search days, before any test day has been invented.
@@ -113,7 +114,7 @@ pub fn Trial.run(clinic: Frozen<Clinic>, plan: Plan) -> Trial {
     clinic,
     test_days: plan.test_days,
     uniform_gap: uniform.gap,
-    uniform: Entrant { template: uniform.template, totals: test_days.play(uniform.template) },
+    baseline: Entrant { template: uniform.template, totals: test_days.play(uniform.template) },
     shaped: Entrant { template: shaped, totals: test_days.play(shaped) },
   }
 }
@@ -122,14 +123,15 @@ pub fn Trial.score_of(self, entrant: Entrant) -> i128 { score(entrant.totals, @c
 
 // A tie keeps the old template.
 pub fn Trial.is_shaped_better(self) -> Bool {
-  claim result == (score(@shaped.totals, @clinic.weights) < score(@uniform.totals, @clinic.weights))
+  claim result
+    == (score(@shaped.totals, @clinic.weights) < score(@baseline.totals, @clinic.weights))
 
   // Whatever the weights are, nobody is told to change for a day that's better in no way.
   claim if result {
-    @shaped.totals.waiting < @uniform.totals.waiting
-      or @shaped.totals.idle < @uniform.totals.idle
-      or @shaped.totals.overtime < @uniform.totals.overtime
+    @shaped.totals.waiting < @baseline.totals.waiting
+      or @shaped.totals.idle < @baseline.totals.idle
+      or @shaped.totals.overtime < @baseline.totals.overtime
   }
 
-  @score_of(@shaped) < @score_of(@uniform)
+  @score_of(@shaped) < @score_of(@baseline)
 }

@@ -23,7 +23,7 @@ test "a template that only suits its search day loses" {
     trial = Trial.run(unsteady_clinic(), plan)
     search_day = Sample.invent(trial.clinic, plan.search_numbers())
     looked_better = score(search_day.play(trial.shaped.template), trial.clinic.weights)
-      < score(search_day.play(trial.uniform.template), trial.clinic.weights)
+      < score(search_day.play(trial.baseline.template), trial.clinic.weights)
     if looked_better and not trial.is_shaped_better() { losses += 1 }
   }
 
@@ -32,14 +32,14 @@ test "a template that only suits its search day loses" {
 
 test "the same template gets the same totals, and a tie keeps the old one" {
   trial = Trial.run(unsteady_clinic(), plan_with(1, 10, tries: 0))
-  expect trial.shaped.totals == trial.uniform.totals and trial.uniform.totals.waiting > 0
+  expect trial.shaped.totals == trial.baseline.totals and trial.baseline.totals.waiting > 0
   expect not trial.is_shaped_better()
 }
 
 test "the test days have no say in either template" {
   few = Trial.run(unsteady_clinic(), Plan { ..plan_with(1, 10), test_days: 1 })
   many = Trial.run(unsteady_clinic(), plan_with(1, 10))
-  expect few.uniform.template.slots == many.uniform.template.slots
+  expect few.baseline.template.slots == many.baseline.template.slots
   expect few.shaped.template.slots == many.shaped.template.slots
 }
 
