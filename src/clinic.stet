@@ -2,6 +2,7 @@
 
 import json { Json }
 import unicode
+import ./template { Slot }
 
 pub const minutes_per_day = 24 * 60
 
@@ -79,6 +80,7 @@ pub data Clinic {
   step: Length,        // slots start at multiples of this
   visit_types: List<VisitType>,
   weights: Weights,
+  current_template: List<Slot>? = none,  // the slots that it books today, in order
 }
 
 pub spec fn covers(spans: [Span], minute: Int) -> Bool {

@@ -43,10 +43,15 @@ fn comparison(trial: Trial) -> Text {
   baseline = trial.baseline.totals
   shaped = trial.shaped.totals
   weights = trial.clinic.weights
-  gaps = if trial.uniform_gap == 0 { "no gaps" } else { "{trial.uniform_gap}-minute gaps" }
+  origin = match trial.uniform_gap {
+    none => "current"
+    some(0) => "no gaps"
+    some(gap) => "{gap}-minute gaps"
+  }
+
   columns = unicode.format_table(
     [
-      ["Minutes per day", "Old ({gaps})", "New"],
+      ["Minutes per day", "Old ({origin})", "New"],
       row(trial, "Waiting", baseline.waiting, shaped.waiting),
       row(trial, "Idle", baseline.idle, shaped.idle),
       row(trial, "Overtime", baseline.overtime, shaped.overtime),

@@ -41,7 +41,7 @@ pub data Entrant { template: Template, totals: Totals }
 pub type Trial {
   pub readonly clinic: Frozen<Clinic>,
   pub readonly test_days: DayCount,
-  pub readonly uniform_gap: Minute,
+  pub readonly uniform_gap: Minute?,  // none if the baseline is the current template
   pub readonly baseline: Entrant,
   pub readonly shaped: Entrant,
 }
@@ -63,8 +63,15 @@ pub fn Trial.run(clinic: Frozen<Clinic>, plan: Plan) -> Trial {
     identical(result.clinic, clinic) and result.test_days == plan.test_days
   }
 
-  // The old template has the best uniform gap, and the new one is the search's.
-  claim if succeeds {
+  // A clinic's current template is the old one, slot for slot, and no gaps are tried on it.
+  claim if succeeds and clinic.current_template is some(slots) {
+    result.baseline.template.slots == slots and result.uniform_gap is none
+  }
+
+  claim before Sample.best_uniform(_) { clinic.current_template is none }
+
+  // Otherwise the old template has the best uniform gap. The new one is always the search's.
+  claim if succeeds and clinic.current_template is none {
     any Sample.best_uniform(_) returned chosen {
       chosen.template.slots == result.baseline.template.slots and chosen.gap == result.uniform_gap
     }
@@ -90,7 +97,11 @@ pub fn Trial.run(clinic: Frozen<Clinic>, plan: Plan) -> Trial {
   // The search starts from the old template, and gets all of its tries.
   claim before search.improve(_, start, tries) {
     tries == plan.tries
-      and any Sample.best_uniform(_) returned chosen { start.slots == chosen.template.slots }
+      and if clinic.current_template is some(slots) {
+        start.slots == slots
+      } else {
+        any Sample.best_uniform(_) returned chosen { start.slots == chosen.template.slots }
+      }
   }
 
   claim before Sample.invent(invented_for, _) { identical(invented_for, clinic) }
@@ -106,17 +117,28 @@ pub fn Trial.run(clinic: Frozen<Clinic>, plan: Plan) -> Trial {
   claim if fails ArrangingError.impossible { has_no_template(clinic) }
 
   search_days = Sample.invent(clinic, plan.search_numbers())
-  uniform = search_days.best_uniform()
-  shaped = search.improve(search_days, uniform.template, plan.tries)
+  (baseline, uniform_gap) = choose_baseline(search_days)
+  shaped = search.improve(search_days, baseline, plan.tries)
 
   test_days = Sample.invent(clinic, plan.test_numbers())
   Trial {
     clinic,
     test_days: plan.test_days,
-    uniform_gap: uniform.gap,
-    baseline: Entrant { template: uniform.template, totals: test_days.play(uniform.template) },
+    uniform_gap,
+    baseline: Entrant { template: baseline, totals: test_days.play(baseline) },
     shaped: Entrant { template: shaped, totals: test_days.play(shaped) },
   }
+}
+
+// Returns the old template, and its gap unless it's the clinic's current one.
+fn choose_baseline(search_days: Sample) -> (Template, Minute?) {
+  if search_days.clinic.current_template is some(slots) {
+    current = Template.of(search_days.clinic, slots) else panic("the clinic's file was checked")
+    return (current, none)
+  }
+
+  uniform = search_days.best_uniform()
+  (uniform.template, uniform.gap)
 }
 
 pub fn Trial.score_of(self, entrant: Entrant) -> i128 { score(entrant.totals, @clinic.weights) }

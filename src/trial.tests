@@ -1,5 +1,6 @@
+import random
 import ./clinic { VisitType }
-import ./fixtures { small_clinic, template_at, visits }
+import ./fixtures { all_templates, draw_tiny_clinic, slots_at, small_clinic, template_at, visits }
 
 fn unsteady_clinic() -> Frozen<Clinic> {
   small_clinic([
@@ -41,6 +42,27 @@ test "the test days have no say in either template" {
   many = Trial.run(unsteady_clinic(), plan_with(1, 10))
   expect few.baseline.template.slots == many.baseline.template.slots
   expect few.shaped.template.slots == many.shaped.template.slots
+}
+
+test "a current template is played as it is, though a gap would suit it better" {
+  // The first visit ends at 01:35, 10 minutes after the second's slot starts.
+  small = small_clinic([VisitType { ..visits(2, 20), mean_minutes: 30.0 }])
+  slots = slots_at([(0, 65), (0, 85)])
+  clinic = Frozen.of(Clinic { ..small.value, current_template: slots })
+  trial = Trial.run(clinic, Plan { seed: 1, search_days: 1, test_days: 1, tries: 100 })
+  expect trial.baseline.template.slots == slots and trial.uniform_gap is none
+  expect trial.baseline.totals == Totals { waiting: 600, idle: 300, overtime: 300 }
+  expect trial.shaped.template.slots == slots_at([(0, 60), (0, 90)])
+}
+
+test "the search can start from any template that a clinic could be using" (seed: u16) {
+  var rng = random.new(seed)
+  tiny = draw_tiny_clinic(edit rng)
+  templates = all_templates(tiny)
+  current = rng.choice(templates) else return
+  clinic = Frozen.of(Clinic { ..tiny.value, current_template: current.slots })
+  expect Trial.run(clinic, plan_with(seed, 1, tries: 0)).shaped.template.slots == current.slots
+  expect Trial.run(clinic, plan_with(seed, 1, tries: 50)).baseline.template.slots == current.slots
 }
 
 // These visits are so long and unsteady that a day's totals, in seconds, tell it from any other.
