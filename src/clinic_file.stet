@@ -5,7 +5,7 @@ import ./clinic {
   Clinic, Count, Length, Mean, Minute, Name, Percent, Span, Spread, VisitType, Weights, as_seen,
   clock,
 }
-import ./template { Slot, fixed_slots }
+import ./template { Slot, first_past_run_limit, fixed_slots }
 
 pub data InvalidClinic { message: Text }
 
@@ -43,6 +43,11 @@ data VisitEntry is Json {
   most_in_a_row: Int? = none,
 }
 
+// The name is any text, so that the refusal of an unknown one can give it.
+data SlotEntry { start: ClockTime, name: Text }
+
+SlotEntry is Json { name as "type" }
+
 data ClinicFile is Json {
   opens: ClockTime,
   closes: ClockTime,
@@ -50,6 +55,7 @@ data ClinicFile is Json {
   step_minutes: Length = 5,
   visit_types: List<VisitEntry>,
   weights: Weights = Weights {},
+  current_template: List<SlotEntry>? = none,
 }
 
 fn span_between(from: ClockTime, to: ClockTime, what: Str) -> Span {
@@ -138,13 +144,13 @@ fn check_fixed_starts(clinic: Clinic) {
 
   fixed = fixed_slots(clinic)
   for at, slot in fixed {
-    problem = fixed_slot_problem(clinic, slot, fixed.get(at + 1)) else continue
+    problem = slot_problem(clinic, slot, fixed.get(at + 1)) else continue
     name = clinic.visit_types[slot.kind].name
     fail mistake_in(name, "the fixed slot at {clock(slot.start)} {problem}")
   }
 }
 
-fn fixed_slot_problem(clinic: Clinic, slot: Slot, next_fixed: Slot?) -> Text? {
+fn slot_problem(clinic: Clinic, slot: Slot, following: Slot?) -> Text? {
   end = slot.end(clinic)
   if misplacement(clinic, slot.start, end) is some(problem) { return problem }
   if not clinic.visit_types[slot.kind].allows_start(slot.start) { return "is outside its windows" }
@@ -152,7 +158,7 @@ fn fixed_slot_problem(clinic: Clinic, slot: Slot, next_fixed: Slot?) -> Text? {
     if pause.start < end and slot.start < pause.end { return "overlaps the break {pause}" }
   }
 
-  if next_fixed is some(next) and next.start < end {
+  if following is some(next) and next.start < end {
     return "overlaps the one for \"{clinic.visit_types[next.kind].name}\" at {clock(next.start)}"
   }
 
@@ -186,6 +192,55 @@ fn check_visits(clinic: Clinic) {
 
   if booked > working {
     fail InvalidClinic { message: "the slots take {booked} minutes, but the day has {working}" }
+  }
+}
+
+fn template_mistake(problem: Str) -> InvalidClinic {
+  InvalidClinic { message: "current_template: {problem}" }
+}
+
+// Returns a slot for each entry, in order of time.
+fn slots_of(entries: [SlotEntry], visit_types: [VisitType]) -> List<Slot> {
+  var kinds = Map<Text, Size>()
+  for kind, visit in visit_types { kinds[as_seen(visit.name)] = kind }
+
+  slots = entries.map(entry => {
+    kind = kinds.get(as_seen(entry.name))
+      else fail template_mistake("no visit type is named \"{entry.name}\"")
+    Slot { kind, start: entry.start.minute }
+  })
+
+  slots.sorted_by(slot => slot.start)
+}
+
+fn slot_mistake(clinic: Clinic, slot: Slot, problem: Str) -> InvalidClinic {
+  name = clinic.visit_types[slot.kind].name
+  template_mistake("the slot for \"{name}\" at {clock(slot.start)} {problem}")
+}
+
+// A template that breaks a rule can't be scored, and one that was mended wouldn't be the clinic's.
+fn check_current_template(clinic: Clinic, slots: [Slot]) {
+  for at, slot in slots {
+    problem = slot_problem(clinic, slot, slots.get(at + 1)) else continue
+    fail slot_mistake(clinic, slot, problem)
+  }
+
+  for kind, visit in clinic.visit_types {
+    listed = slots.count(slot => slot.kind == kind)
+    if listed != visit.count {
+      how_many = listed.with_noun("slot", "slots")
+      fail template_mistake("\"{visit.name}\" has {how_many}, but its count is {visit.count}")
+    }
+  }
+
+  for slot in fixed_slots(clinic) {
+    if not slots.has(slot) {
+      fail slot_mistake(clinic, slot, "is fixed, but isn't listed")
+    }
+  }
+
+  if first_past_run_limit(clinic, slots) is some(slot) {
+    fail slot_mistake(clinic, slot, "makes a longer run than its most_in_a_row allows")
   }
 }
 
@@ -234,7 +289,7 @@ pub fn parse(source: [u8]) -> Clinic {
   claim if succeeds { result.has_breaks_within_hours() }
 
   file = json.decode_strict<ClinicFile>(source) catch e { fail InvalidClinic { message: "{e}" } }
-  clinic = Clinic {
+  var clinic = Clinic {
     hours: span_between(file.opens, file.closes, "the day"),
     breaks: file.breaks.map(pause => span_between(pause.from, pause.to, "a break")),
     step: file.step_minutes,
@@ -247,5 +302,11 @@ pub fn parse(source: [u8]) -> Clinic {
   check_windows(clinic)
   check_fixed_starts(clinic)
   check_visits(clinic)
+  if file.current_template is some(entries) {
+    slots = slots_of(entries, clinic.visit_types)
+    check_current_template(clinic, slots)
+    clinic.current_template = slots
+  }
+
   clinic
 }

@@ -1,3 +1,7 @@
+import random
+import ./fixtures { all_templates, draw_tiny_clinic, slots_at }
+import ./template { Template }
+
 const example: Str = embed "../examples/clinic.json"
 
 // Returns what's said of the example once a part of it is replaced.
@@ -179,5 +183,140 @@ test "fixed slots of two types that overlap are refused by both names" {
     .replace(`"count": 6`, `"count": 6, "fixed_starts": ["09:00"]`)
   expect parse(clinic) fails InvalidClinic {
     message: `"Refill": the fixed slot at 09:00 overlaps the one for "New patient" at 09:05`,
+  }
+}
+
+// Each entry is a start and a type's name.
+fn morning_with(entries: [(Str, Str)]) -> Text {
+  listed =
+    entries.map(((start, name)) => json.object().put("start", start).put("type", name).finish())
+
+  morning_listing("[{listed.join(",")}]")
+}
+
+fn morning_listing(current_template: Str) -> Text {
+  `
+    {"opens": "09:00", "closes": "12:00", "breaks": [{"from": "10:00", "to": "10:15"}],
+     "current_template": LIST,
+     "visit_types": [
+      {"name": "New patient", "count": 2, "slot_minutes": 30, "mean_minutes": 30,
+       "spread_minutes": 0, "most_in_a_row": 1},
+      {"name": "Refill", "count": 2, "slot_minutes": 10, "mean_minutes": 8, "spread_minutes": 0,
+       "windows": [{"from": "09:30", "to": "11:30"}], "fixed_starts": ["09:50"]},
+      {"name": "Suivi référé", "count": 0, "slot_minutes": 5, "mean_minutes": 5,
+       "spread_minutes": 0}]}
+    `.replace("LIST", current_template)
+}
+
+fn usual_entries() -> List<(Str, Str)> {
+  [("11:30", "New patient"), ("09:50", "Refill"), ("9:00", "New patient"), ("10:15", "Refill")]
+}
+
+test "a current template is read in order of time" {
+  expect parse(morning_with(usual_entries())).current_template
+    == slots_at([(0, 540), (1, 590), (1, 615), (0, 690)])
+}
+
+test "a null is no current template, and an empty list is a mistake" {
+  expect parse(each(example, morning_listing("null")[..])).current_template is none
+  expect parse(morning_listing("[]")) fails InvalidClinic {
+    message: `current_template: "New patient" has 0 slots, but its count is 2`,
+  }
+}
+
+test "an entry names a type just when a reader would see the same name" {
+  visit_types = parse(example).visit_types
+  names = short_names()
+  (own, own_seen) = names[each(0..names.size)]
+  if own_seen == "" or own_seen == "(break)" { return }
+  visit = VisitType { ..visit_types[0], name: own }
+  for (name, seen) in names {
+    entry = SlotEntry { start: ClockTime { minute: 0 }, name }
+    slots = slots_of([entry], [visit_types[1], visit]) catch _ { [] }
+    expect (name, slots) == (name, if seen == own_seen { slots_at([(1, 0)]) } else { [] })
+  }
+}
+
+test "an unknown type is refused by the name that was typed" {
+  name = each("refill", "Re fill", " Intake ", "(break)", "")
+  expect parse(morning_with(usual_entries() + [("11:00", name)])) fails InvalidClinic {
+    message: "current_template: no visit type is named \"{name}\"",
+  }
+}
+
+test "a slot that can't be booked is refused by its type and time" {
+  (at, start, problem) = each(
+    (3, "10:17", `"Refill" at 10:17 doesn't fit step_minutes, which is 5`),
+    (2, "08:55", `"New patient" at 08:55 is outside the hours 09:00-12:00`),
+    (0, "11:35", `"New patient" at 11:35 is outside the hours 09:00-12:00`),
+    (0, "24:00", `"New patient" at 24:00 is outside the hours 09:00-12:00`),
+    (3, "10:10", `"Refill" at 10:10 overlaps the break 10:00-10:15`),
+    (2, "09:25", `"New patient" at 09:25 overlaps the one for "Refill" at 09:50`),
+    (3, "09:50", `"Refill" at 09:50 overlaps the one for "Refill" at 09:50`),
+    (3, "11:25", `"Refill" at 11:25 is outside its windows`),
+    (1, "09:45", `"Refill" at 09:50 is fixed, but isn't listed`),
+    (2, "10:30", `"New patient" at 11:30 makes a longer run than its most_in_a_row allows`),
+  )
+
+  var entries = usual_entries()
+  entries[at].0 = start
+  expect parse(morning_with(entries)) fails InvalidClinic {
+    message: "current_template: the slot for {problem}",
+  }
+}
+
+test "a current template has to have each type's count" {
+  usual = usual_entries()
+  (entries, problem) = each(
+    (copy usual[1..], `"New patient" has 1 slot, but its count is 2`),
+    (usual + [("11:00", "Refill")], `"Refill" has 3 slots, but its count is 2`),
+    (usual + [("11:00", "Suivi référé")], `"Suivi référé" has 1 slot, but its count is 0`),
+  )
+
+  expect parse(morning_with(entries)) fails InvalidClinic { message: "current_template: {problem}" }
+}
+
+test "an entry needs a time and a type, and nothing else" {
+  (list, problem) = each(
+    (`[{"start": "9:60", "type": "Refill"}]`, `"current_template[0].start": must be a time`),
+    (`[{"start": "9:00"}]`, `"current_template[0].type"`),
+    (`[{"type": "Refill"}]`, `"current_template[0].start"`),
+    (`[{"start": "9:00", "type": "Refill", "end": "9:10"}]`, `"current_template[0]"`),
+    (`[null]`, `"current_template[0]"`),
+    (`{}`, `"current_template"`),
+  )
+
+  message = {
+    _ = parse(morning_listing(list))
+    "accepted"
+  } catch e {
+    e.message
+  }
+
+  expect message.starts_with(problem)
+}
+
+test "a current template is refused just when it breaks a rule" (seed: u16) {
+  var rng = random.new(seed)
+  clinic = draw_tiny_clinic(edit rng)
+  templates = all_templates(clinic)
+  template = rng.choice(templates) else return
+  check_current_template(clinic, template.slots)
+  for at in 0..template.slots.size {
+    for kind in 0..clinic.visit_types.size {
+      for start in 0..=60 {
+        var slots = copy template.slots
+        slots[at] = Slot { kind, start }
+        slots.sort_by(slot => slot.start)
+        is_accepted = {
+          check_current_template(clinic, slots)
+          true
+        } catch _ {
+          false
+        }
+
+        expect is_accepted == (Template.of(clinic, slots) is not none)
+      }
+    }
   }
 }

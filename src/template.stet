@@ -157,8 +157,9 @@ fn has_fixed_slots(clinic: Clinic, slots: [Slot]) -> Bool {
   true
 }
 
-fn has_short_runs(clinic: Clinic, slots: [Slot]) -> Bool {
-  claim result == keeps_run_limits(clinic, slots)
+// Returns the first slot that makes a run longer than its type's limit.
+pub fn first_past_run_limit(clinic: Clinic, slots: [Slot]) -> Slot? {
+  claim (result is none) == keeps_run_limits(clinic, slots)
 
   var run = 0
   for at, slot in slots {
@@ -171,10 +172,10 @@ fn has_short_runs(clinic: Clinic, slots: [Slot]) -> Bool {
       and slots[at - 1].kind == slot.kind
       and not clinic.has_break_between(slots[at - 1].start, slot.start)
     run = if is_same_run { run + 1 } else { 1 }
-    if run > most { return false }
+    if run > most { return slot }
   }
 
-  true
+  none
 }
 
 // Returns none if the slots break a rule.
@@ -189,7 +190,7 @@ pub fn Template.of(clinic: Frozen<Clinic>, slots: [Slot]) -> Template? {
       and is_one_at_a_time(clinic, slots)
       and is_in_windows(clinic, slots)
       and has_fixed_slots(clinic, slots)
-      and has_short_runs(clinic, slots) {
+      and first_past_run_limit(clinic, slots) is none {
     Template { clinic, slots: copy slots }
   } else {
     none
