@@ -451,3 +451,229 @@ test "more fixed starts than visits exit with 1" with scenarios {
     }
   })
 }
+
+test "a current template that's kept is printed in order of time" with scenarios {
+  clinic = `
+    {"opens": "09:00", "closes": "11:30", "breaks": [{"from": "10:00", "to": "10:15"}],
+     "visit_types": [
+      {"name": "New patient", "count": 2, "slot_minutes": 30, "mean_minutes": 35,
+       "spread_minutes": 0},
+      {"name": "Follow-up", "count": 3, "slot_minutes": 15, "mean_minutes": 20,
+       "spread_minutes": 0}],
+     "current_template": [
+      {"start": "10:15", "type": "Follow-up"}, {"start": "09:00", "type": "Follow-up"},
+      {"start": "11:00", "type": "New patient"}, {"start": "09:30", "type": "New patient"},
+      {"start": "10:30", "type": "Follow-up"}]}
+    `
+
+  with_clinic(clinic, () => {
+    expect run_command("clinic.json --search-days 1 --test-days 1 --tries 0") == CommandResult {
+      stdout: """
+        Keep the old template. The new one scored no better on 1 test day that the search never saw.
+
+        09:00-09:15  Follow-up
+        09:30-10:00  New patient
+        10:00-10:15  (break)
+        10:15-10:30  Follow-up
+        10:30-10:45  Follow-up
+        11:00-11:30  New patient
+
+        Minutes per day  Old (current)   New
+        Waiting                    5.0   5.0
+        Idle                      15.0  15.0
+        Overtime                  10.0  10.0
+        Score                     40.0  40.0
+
+        Score = 1 x waiting + 1 x idle + 2 x overtime. Lower is better.
+
+        """,
+    }
+  })
+}
+
+test "a current template is scored at just its own times" with scenarios {
+  clinic = `
+    {"opens": "09:00", "closes": "10:00",
+     "visit_types": [
+      {"name": "Follow-up", "count": 3, "slot_minutes": 15, "mean_minutes": 20,
+       "spread_minutes": 0}],
+     "current_template": [
+      {"start": "09:10", "type": "Follow-up"}, {"start": "09:25", "type": "Follow-up"},
+      {"start": "09:40", "type": "Follow-up"}]}
+    `
+
+  with_clinic(clinic, () => {
+    expect run_command("clinic.json --search-days 1 --test-days 1 --tries 2000") == CommandResult {
+      stdout: """
+        Use the new template. It scored better on 1 test day that the search never saw.
+
+        09:00-09:15  Follow-up
+        09:20-09:35  Follow-up
+        09:40-09:55  Follow-up
+
+        Minutes per day  Old (current)  New
+        Waiting                   15.0  0.0
+        Idle                      10.0  0.0
+        Overtime                  10.0  0.0
+        Score                     45.0  0.0
+
+        Score = 1 x waiting + 1 x idle + 2 x overtime. Lower is better.
+
+        """,
+    }
+  })
+}
+
+test "a current template that can't be beaten is kept" with scenarios {
+  clinic = `
+    {"opens": "09:00", "closes": "10:30",
+     "visit_types": [
+      {"name": "New patient", "count": 1, "slot_minutes": 30, "mean_minutes": 40,
+       "spread_minutes": 0},
+      {"name": "Follow-up", "count": 2, "slot_minutes": 15, "mean_minutes": 20,
+       "spread_minutes": 0}],
+     "current_template": [
+      {"start": "09:00", "type": "Follow-up"}, {"start": "09:20", "type": "New patient"},
+      {"start": "10:00", "type": "Follow-up"}]}
+    `
+
+  with_clinic(clinic, () => {
+    expect run_command("clinic.json --search-days 1 --test-days 1 --tries 500") == CommandResult {
+      stdout: """
+        Keep the old template. The new one scored no better on 1 test day that the search never saw.
+
+        09:00-09:15  Follow-up
+        09:20-09:50  New patient
+        10:00-10:15  Follow-up
+
+        Minutes per day  Old (current)  New
+        Waiting                    0.0  0.0
+        Idle                       0.0  0.0
+        Overtime                   0.0  0.0
+        Score                      0.0  0.0
+
+        Score = 1 x waiting + 1 x idle + 2 x overtime. Lower is better.
+
+        """,
+    }
+  })
+}
+
+test "the search improves a current template within the booking rules" with scenarios {
+  clinic = `
+    {"opens": "09:00", "closes": "11:00",
+     "visit_types": [
+      {"name": "Follow-up", "count": 1, "slot_minutes": 15, "mean_minutes": 15, "spread_minutes": 0,
+       "fixed_starts": ["09:40"]},
+      {"name": "New patient", "count": 2, "slot_minutes": 30, "mean_minutes": 35,
+       "spread_minutes": 0, "most_in_a_row": 1},
+      {"name": "Refill", "count": 2, "slot_minutes": 10, "mean_minutes": 5, "spread_minutes": 0,
+       "windows": [{"from": "09:30", "to": "09:40"}, {"from": "10:05", "to": "11:00"}]}],
+     "current_template": [
+      {"start": "09:05", "type": "New patient"}, {"start": "09:40", "type": "Follow-up"},
+      {"start": "10:05", "type": "Refill"}, {"start": "10:15", "type": "New patient"},
+      {"start": "10:45", "type": "Refill"}]}
+    `
+
+  with_clinic(clinic, () => {
+    expect run_command("clinic.json --search-days 1 --test-days 1 --tries 3000") == CommandResult {
+      stdout: """
+        Use the new template. It scored better on 1 test day that the search never saw.
+
+        09:00-09:30  New patient
+        09:30-09:40  Refill
+        09:40-09:55  Follow-up
+        09:55-10:25  New patient
+        10:30-10:40  Refill
+
+        Minutes per day  Old (current)  New
+        Waiting                    5.0  5.0
+        Idle                      20.0  0.0
+        Overtime                   0.0  0.0
+        Score                     25.0  5.0
+
+        Score = 1 x waiting + 1 x idle + 2 x overtime. Lower is better.
+
+        """,
+    }
+  })
+}
+
+fn short_day_with(current_template: Str) -> Text {
+  `
+    {"opens": "09:00", "closes": "10:30",
+     "visit_types": [
+      {"name": "New patient", "count": 1, "slot_minutes": 30, "mean_minutes": 40,
+       "spread_minutes": 0},
+      {"name": "Follow-up", "count": 2, "slot_minutes": 15, "mean_minutes": 20,
+       "spread_minutes": 0}],
+     "current_template": LIST}
+    `.replace("LIST", current_template)
+}
+
+test "the timetable has the visit types' own names, and not the entries' spelling" with scenarios {
+  entries = `
+    [{"start": "09:00", "type": " New  patient"}, {"start": "09:30", "type": "Follow-up"},
+     {"start": "09:45", "type": "Follow-up "}]
+    `
+
+  with_clinic(short_day_with(entries), () => {
+    expect run_command("clinic.json --search-days 1 --test-days 1 --tries 0") == CommandResult {
+      stdout: """
+        Keep the old template. The new one scored no better on 1 test day that the search never saw.
+
+        09:00-09:30  New patient
+        09:30-09:45  Follow-up
+        09:45-10:00  Follow-up
+
+        Minutes per day  Old (current)   New
+        Waiting                   25.0  25.0
+        Idle                       0.0   0.0
+        Overtime                   0.0   0.0
+        Score                     25.0  25.0
+
+        Score = 1 x waiting + 1 x idle + 2 x overtime. Lower is better.
+
+        """,
+    }
+  })
+}
+
+test "with a null for the current template, the old one is made up" with scenarios {
+  with_clinic(short_day_with("null"), () => {
+    expect run_command("clinic.json --search-days 1 --test-days 1 --tries 0") == CommandResult {
+      stdout: """
+        Keep the old template. The new one scored no better on 1 test day that the search never saw.
+
+        09:00-09:30  New patient
+        09:40-09:55  Follow-up
+        10:05-10:20  Follow-up
+
+        Minutes per day  Old (10-minute gaps)  New
+        Waiting                           0.0  0.0
+        Idle                              5.0  5.0
+        Overtime                          0.0  0.0
+        Score                             5.0  5.0
+
+        Score = 1 x waiting + 1 x idle + 2 x overtime. Lower is better.
+
+        """,
+    }
+  })
+}
+
+test "a mistake in the current template exits with 1" with scenarios {
+  (last, problem) = each(
+    (`{"start": "09:45", "type": "follow-up"}`, `no visit type is named "follow-up"`),
+    (
+      `{"start": "09:52", "type": "Follow-up"}`,
+      `the slot for "Follow-up" at 09:52 doesn't fit step_minutes, which is 5`,
+    ),
+  )
+
+  others = `{"start": "09:00", "type": "New patient"}, {"start": "09:30", "type": "Follow-up"}`
+  with_clinic(short_day_with("[{others}, {last}]"), () => {
+    expect run_command("clinic.json --search-days 1 --test-days 1 --tries 0")
+      == CommandResult { exit_code: 1, stderr: "spacing: current_template: {problem}\n" }
+  })
+}
