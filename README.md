@@ -5,7 +5,8 @@ Shapes a telehealth clinic's daily appointment template against invented days.
 The clinic's old Python module, legacy/telehealth.py, plays a template through a day and picks the
 best uniform gap between slots. This command keeps that day player, starts from the old module's
 template, and searches for a better one by shifting and reordering whole blocks of slots. Then it
-plays both templates through the same fresh days, and prints the better one.
+plays both templates through the same fresh days, and prints the better one. A clinic can give
+[the template that it uses today](#the-current-template), and then that's the old one.
 
 ## Running it
 Building needs Python 3.11 or later and a C compiler. The program needs the folder main.foreign,
@@ -78,6 +79,7 @@ Start from [examples/clinic.json](examples/clinic.json).
 | `breaks` | none | Each has a `from` and a `to`, within the opening hours. |
 | `step_minutes` | 5 | Slots start at multiples of this. The hours, breaks and slot lengths have to be multiples too. |
 | `weights` | `{"waiting": 1, "idle": 1, "overtime": 2}` | Whole numbers: what a minute of each adds to the score. |
+| `current_template` | none | The slots that the clinic books today. See [below](#the-current-template). |
 | `visit_types` | | A list with the fields below. |
 | `name`, `count` | | What it's called, and how many to book. |
 | `slot_minutes` | | How long its slot is in the template. |
@@ -97,10 +99,10 @@ slots, and not how long calls really run.
 [examples/booking_rules.json](examples/booking_rules.json) is the clinic above with these three
 rules, for its refills, follow-ups and new patients in turn. Its new template scores 159.0.
 
-The old module doesn't know these rules, so the command spaces the old template itself. Fixed slots
-go first, and the others go around them in the file's order, as early as the gap and their windows
-allow. If no gap keeps the rules in that order, the slots are reordered or delayed first. The search
-can move a slot past a fixed one, and into any of its windows.
+The old module doesn't know these rules, so unless there's a current template, the command spaces
+the old one itself. Fixed slots go first, and the others go around them in the file's order, as
+early as the gap and their windows allow. If no gap keeps the rules in that order, the slots are
+reordered or delayed first. The search can move a slot past a fixed one, and into any of its windows.
 
 These are refused, with the visit type's name:
 - an empty list of windows, or a window that's outside the hours, is off the step or doesn't end
@@ -113,6 +115,32 @@ These are refused, with the visit type's name:
 If the day has enough minutes but the rules can't all be kept, the command says "no template keeps
 the booking rules". With over 30 visits or over four types, it may say that it gave up, and then
 there may or may not be a template. Giving up can take a few seconds and about 450 MB of memory.
+
+### The current template
+To see what you'd gain over your own day, list its slots:
+
+    "current_template": [
+      {"start": "09:00", "type": "New patient"},
+      {"start": "09:35", "type": "Follow-up"}
+    ]
+
+Each entry is one slot, as long as its type's `slot_minutes`, and they may come in any order. `type`
+is a visit type's name. Extra spaces and invisible characters don't make a name different, but
+capitals do. A null is the same as leaving the field out.
+
+This is then the old template, at just these times, and no gaps are tried on it. The search starts
+from it, its column is headed `Old (current)`, and "Keep the old template" prints it in order of
+time, with the visit types' own names.
+
+[examples/current_template.json](examples/current_template.json) is the first clinic with a day of
+its own. That day scores 207.9, and the new template 154.4.
+
+The list is never mended. These exit with 1, and say what's wrong:
+- a `type` that names no visit type
+- a slot that's off the step, is outside the hours, or overlaps a break or another slot
+- more or fewer slots of a type than its `count`, as in an empty list
+- a broken booking rule: a slot outside its windows, a fixed start that isn't listed, or a run
+  that's too long
 
 ## What's proved
 The proofs stop where Python starts. They cover what it's asked and what's done with its answers,
@@ -147,9 +175,10 @@ but not the answers themselves. Nor do they say that a run succeeds.
 - Inventing days: lengths are log-normal and independent, with the mean, spread and no-shows that
   were asked for, and no two of a default run's 5,400 days are alike when visits vary widely.
 - The day player, which is compared with a minute-by-minute model, and that it plays every day once.
-- The old template's gap and the report's figures. test/figures.py works them out again for four
-  full-sized runs, including the one above and one with booking rules, with a model that shares only
-  the invented days. On tiny days with rules, every gap's template is compared with a model too.
+- The old template's gap and the report's figures. test/figures.py works them out again for six
+  full-sized runs, including the one above, one with booking rules and two with a current template,
+  with a model that shares only the invented days. On tiny days with rules, every gap's template is
+  compared with a model too.
 - Decoding the clinic's file and the options, their defaults, the refusals and exit codes, and the
   rest of the report's words.
 - That the search shifts blocks of every size both ways by the clinic's step, and reorders them, and

@@ -45,6 +45,9 @@ class Model:
             for name, each in self.types.items()
             for start in each.get("fixed_starts", [])
         ]
+        self.current = sorted(
+            (minute_at(each["start"]), each["type"]) for each in clinic.get("current_template", [])
+        )
         is_working = (second // 60 in self.working for second in range(86400))
         self.running_total = list(itertools.accumulate(is_working, initial=0))
 
@@ -113,9 +116,13 @@ class Model:
         template.sort()
         return template if self.keeps_booking_rules(template) else None
 
-    def best_gap(self, days):
+    def old_template(self, days):
+        """Returns its column's heading too."""
+        if self.current:
+            return self.current, "Old (current)"
         gaps = [gap for gap in range(0, 1440, self.step) if self.uniform(gap)]
-        return min(gaps, key=lambda gap: self.play(self.uniform(gap), days)["score"])
+        gap = min(gaps, key=lambda gap: self.play(self.uniform(gap), days)["score"])
+        return self.uniform(gap), f"Old ({gap}-minute gaps)" if gap else "Old (no gaps)"
 
 
 def visit_type(name, count, slot, mean, spread, no_shows):
@@ -160,7 +167,8 @@ class Reports(unittest.TestCase):
         plan = {"seed": 1, "search_days": 400, "test_days": 5000, **options}
         model = Model(clinic)
         self.assertTrue(model.keeps_booking_rules(shown), report)
-        gap = model.best_gap(model.invent(plan["seed"], range(-plan["search_days"], 0)))
+        search_days = model.invent(plan["seed"], range(-plan["search_days"], 0))
+        old_template, old_heading = model.old_template(search_days)
         test_days = model.invent(plan["seed"], range(plan["test_days"]))
 
         def check_column(column, totals):
@@ -170,15 +178,15 @@ class Reports(unittest.TestCase):
             )
 
         self.assertIn(f" on {len(test_days):,} test days ", verdict)
-        self.assertEqual(heading[1], f"Old ({gap}-minute gaps)" if gap else "Old (no gaps)")
-        old = model.play(model.uniform(gap), test_days)
+        self.assertEqual(heading[1], old_heading)
+        old = model.play(old_template, test_days)
         check_column(1, old)
         if verdict.startswith("Use the new template."):
             new = model.play(shown, test_days)
             check_column(2, new)
             self.assertLess(new["score"], old["score"])
         else:
-            self.assertEqual(shown, model.uniform(gap))
+            self.assertEqual(shown, old_template)
         return report
 
     def test_the_example_prints_what_the_readme_shows(self):
@@ -208,6 +216,22 @@ class Reports(unittest.TestCase):
         self.assertTrue(model.keeps_booking_rules(shown), shown)
         score = model.play(shown, model.invent(1, range(5000)))["score"] / 60 / 5000
         self.assertIn(f"scores {score:.1f}", (PROJECT / "README.md").read_text())
+
+    def test_the_example_with_a_current_template_scores_what_the_readme_says(self):
+        clinic = json.loads((PROJECT / "examples/current_template.json").read_text())
+        old, new = re.search(r"Score +(\S+) +(\S+)\n", self.checked_report(clinic)).groups()
+        readme = (PROJECT / "README.md").read_text()
+        self.assertIn(f"scores {old}, and the new template {new}.", readme)
+
+    def test_an_awkward_current_template_beats_one_that_only_suits_its_search_day(self):
+        starts = {
+            "Short": "10:31 07:54 09:11 08:06 10:44 08:19 08:32 10:57 08:45".split(),
+            "Long visit": "12:21 09:26 11:31".split(),
+        }
+        current = [{"start": start, "type": name} for name in starts for start in starts[name]]
+        clinic = {**AWKWARD, "current_template": current}
+        report = self.checked_report(clinic, seed=2, search_days=1)
+        self.assertTrue(report.startswith("Keep the old template."), report)
 
 
 if __name__ == "__main__":

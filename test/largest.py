@@ -14,11 +14,11 @@ def clock(minute):
     return f"{minute // 60:02}:{minute % 60:02}"
 
 
-def run(visit_types, break_starts):
+def run(visit_types, break_starts, **fields):
     breaks = [{"from": clock(start), "to": clock(start + 1)} for start in break_starts]
     clinic = dict(opens="00:00", closes="24:00", step_minutes=1, breaks=breaks)
     with open("clinic.json", "w") as file:
-        json.dump({**clinic, "visit_types": visit_types}, file)
+        json.dump({**clinic, "visit_types": visit_types, **fields}, file)
     options = ["--search-days", "20", "--test-days", "20", "--tries", "200"]
     command = [os.environ["PROGRAM"], "clinic.json", *options]
     return subprocess.run(command, capture_output=True, text=True)
@@ -68,6 +68,15 @@ assert [line.split()[1] for line in result.stdout.splitlines() if "  type" in li
 result = run([{**visit_type(name, 1), "count": 720, "most_in_a_row": 1} for name in names[:2]], [])
 order = [line.split()[1] for line in result.stdout.splitlines() if "  type" in line]
 assert sorted(order[:2]) == names[:2] and order == order[:2] * 720, result
+
+# A current template books every minute, in the opposite order to the file's. Every weight is 0, so
+# it has to be kept. With each entry listed 100 times, it has to be refused.
+visit_types = [visit_type(name, 1) for name in reversed(names)]
+current = [{"start": clock(at), "type": name} for at, name in enumerate(names)][::-1]
+result = run(visit_types, [], current_template=current, weights=dict(waiting=0, idle=0, overtime=0))
+assert [line.split()[1] for line in result.stdout.splitlines() if "  type" in line] == names, result
+result = run(visit_types, [], current_template=current * 100)
+assert result.returncode == 1 and "at 00:00 overlaps" in result.stderr, result
 
 
 def run_doomed(counts):
