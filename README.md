@@ -158,6 +158,11 @@ but not the answers themselves. Nor do they say that a run succeeds.
 - A run has at most one trial. It uses the hours, breaks, step, visit types, booking rules and
   weights that were decoded from the file, and just the seed, numbers of days and tries that the
   options give.
+- A current template is the old template, slot for slot, and no gaps are tried on it. It has one
+  slot for each entry that was decoded, with that start and a type of that name, and no others.
+  Which spellings count as the same name is only tested.
+- Once its names are matched and its slots sorted, a current template is refused just when it would
+  fail the check that every template gets. The words of the refusal are only tested.
 - Python is given those same visit types, and when it chooses the gap, that step and those weights.
   The working time that it's given is exactly the open minutes that no break covers.
 - The search starts from the old template, and returns one that scored at least as well on the

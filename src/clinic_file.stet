@@ -5,7 +5,7 @@ import ./clinic {
   Clinic, Count, Length, Mean, Minute, Name, Percent, Span, Spread, VisitType, Weights, as_seen,
   clock,
 }
-import ./template { Slot, first_past_run_limit, fixed_slots }
+import ./template { Slot, end_of, first_past_run_limit, fixed_slots, keeps_rules }
 
 pub data InvalidClinic { message: Text }
 
@@ -100,6 +100,8 @@ fn visit_type_of(entry: VisitEntry) -> VisitType {
 }
 
 fn check_breaks(clinic: Clinic) {
+  claim if succeeds { clinic.has_breaks_within_hours() }
+
   for pause in clinic.breaks {
     if pause.start < clinic.hours.start or pause.end > clinic.hours.end {
       fail InvalidClinic { message: "the break {pause} is outside the hours {clinic.hours}" }
@@ -107,8 +109,14 @@ fn check_breaks(clinic: Clinic) {
   }
 }
 
+spec fn has_lengths_on_step(clinic: Clinic) -> Bool {
+  every visit in clinic.visit_types { visit.slot_minutes % clinic.step == 0 }
+}
+
 // With every time and length on the step, a slot that follows another or a break is on it too.
 fn check_step(clinic: Clinic) {
+  claim if succeeds { has_lengths_on_step(clinic) }
+
   problem = "doesn't fit step_minutes, which is {clinic.step}"
   for span in [clinic.hours] + clinic.breaks {
     if span.start % clinic.step != 0 or span.end % clinic.step != 0 {
@@ -150,7 +158,20 @@ fn check_fixed_starts(clinic: Clinic) {
   }
 }
 
+spec fn can_book(clinic: Clinic, slot: Slot, following: Slot?) -> Bool {
+  end = end_of(clinic, slot)
+  slot.start % clinic.step == 0
+    and clinic.hours.start <= slot.start
+    and end <= clinic.hours.end
+    and (every pause in clinic.breaks { end <= pause.start or pause.end <= slot.start })
+    and (if following is some(next) { end <= next.start } else { true })
+    and clinic.visit_types.get(slot.kind) is some(visit)
+    and every minute in slot.start..end { visit.allows_minute(minute) }
+}
+
 fn slot_problem(clinic: Clinic, slot: Slot, following: Slot?) -> Text? {
+  claim if has_lengths_on_step(clinic) { (result is none) == can_book(clinic, slot, following) }
+
   end = slot.end(clinic)
   if misplacement(clinic, slot.start, end) is some(problem) { return problem }
   if not clinic.visit_types[slot.kind].allows_start(slot.start) { return "is outside its windows" }
@@ -201,8 +222,16 @@ fn template_mistake(problem: Str) -> InvalidClinic {
 
 // Returns a slot for each entry, in order of time.
 fn slots_of(entries: [SlotEntry], visit_types: [VisitType]) -> List<Slot> {
+  claim if succeeds { are_entries(result, entries, visit_types) }
+
   var kinds = Map<Text, Size>()
-  for kind, visit in visit_types { kinds[as_seen(visit.name)] = kind }
+  for kind, visit in visit_types {
+    invariant every name, known in kinds {
+      known < kind and as_seen(visit_types[known].name) == name
+    }
+
+    kinds[as_seen(visit.name)] = kind
+  }
 
   slots = entries.map(entry => {
     kind = kinds.get(as_seen(entry.name))
@@ -220,7 +249,13 @@ fn slot_mistake(clinic: Clinic, slot: Slot, problem: Str) -> InvalidClinic {
 
 // A template that breaks a rule can't be scored, and one that was mended wouldn't be the clinic's.
 fn check_current_template(clinic: Clinic, slots: [Slot]) {
+  proved require has_lengths_on_step(clinic)
+  proved require every slot in slots { slot.kind < clinic.visit_types.size }
+  claim succeeds == keeps_rules(clinic, slots)
+
   for at, slot in slots {
+    invariant every done in 0..at { can_book(clinic, slots[done], slots.get(done + 1)) }
+
     problem = slot_problem(clinic, slot, slots.get(at + 1)) else continue
     fail slot_mistake(clinic, slot, problem)
   }
@@ -269,6 +304,22 @@ spec fn describes_visit(entry: VisitEntry, visit: VisitType) -> Bool {
     }
 }
 
+spec fn is_entry(slot: Slot, entry: SlotEntry, visit_types: [VisitType]) -> Bool {
+  slot.start == entry.start.minute
+    and visit_types.get(slot.kind) is some(visit)
+    and as_seen(visit.name) == as_seen(entry.name)
+}
+
+spec fn are_entries(slots: [Slot], entries: [SlotEntry], visit_types: [VisitType]) -> Bool {
+  slots.size == entries.size
+    and (every entry in entries {
+      any slot in slots { is_entry(slot, entry, visit_types) }
+    })
+    and every slot in slots {
+      any entry in entries { is_entry(slot, entry, visit_types) }
+    }
+}
+
 spec fn describes(file: ClinicFile, clinic: Clinic) -> Bool {
   is_between(clinic.hours, file.opens, file.closes)
     and clinic.step == file.step_minutes
@@ -276,6 +327,11 @@ spec fn describes(file: ClinicFile, clinic: Clinic) -> Bool {
     and are_periods(clinic.breaks, file.breaks)
     and clinic.visit_types.size == file.visit_types.size
     and every kind, entry in file.visit_types { describes_visit(entry, clinic.visit_types[kind]) }
+    and if file.current_template is some(entries) {
+      clinic.current_template is some(slots) and are_entries(slots, entries, clinic.visit_types)
+    } else {
+      clinic.current_template is none
+    }
 }
 
 pub fn parse(source: [u8]) -> Clinic {
@@ -287,6 +343,7 @@ pub fn parse(source: [u8]) -> Clinic {
   }
 
   claim if succeeds { result.has_breaks_within_hours() }
+  claim if succeeds and result.current_template is some(slots) { keeps_rules(result, slots) }
 
   file = json.decode_strict<ClinicFile>(source) catch e { fail InvalidClinic { message: "{e}" } }
   var clinic = Clinic {
