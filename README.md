@@ -102,7 +102,8 @@ rules, for its refills, follow-ups and new patients in turn. Its new template sc
 The old module doesn't know these rules, so unless there's a current template, the command spaces
 the old one itself. Fixed slots go first, and the others go around them in the file's order, as
 early as the gap and their windows allow. If no gap keeps the rules in that order, the slots are
-reordered or delayed first. The search can move a slot past a fixed one, and into any of its windows.
+reordered or delayed first. The search can move a slot past a fixed one, and into any of its
+windows.
 
 These are refused, with the visit type's name:
 - an empty list of windows, or a window that's outside the hours, is off the step or doesn't end
