@@ -144,38 +144,39 @@ The list is never mended. These exit with 1, and say what's wrong:
   that's too long
 
 ## What's proved
-The proofs stop where Python starts. They cover what it's asked and what's done with its answers,
-but not the answers themselves. Nor do they say that a run succeeds.
+The proofs start once your file and options have been decoded, and end before the answer is turned
+into lines of text. So the printed figures, the messages and the exit codes are only tested. The
+proofs cover what Python is asked and what's done with its answers, but not the answers themselves.
+Nor do they say that a run succeeds.
 
 - A template has exactly the requested number of each visit type. No slot takes a minute of a
-  break or of closed time, and no minute is booked twice. These rules are checked at run time, on
-  every template that Python or the search proposes, and it's proved that the check is exact and
-  can't be skipped.
-- That check covers the booking rules too, and is exact for them: windows, fixed starts and runs.
-  In a clinic that has any, no template is scored or printed until it has passed.
-- A trial only ends in "no template keeps the booking rules" if no slots at all would pass that
-  check, in any order and at any times. That holds for a day of any size. Turning that ending into
-  its message and exit code is only tested.
-- A run has at most one trial. It uses the hours, breaks, step, visit types, booking rules and
-  weights that were decoded from the file, and just the seed, numbers of days and tries that the
-  options give.
-- A current template is the old template, slot for slot, and no gaps are tried on it. It has one
-  slot for each entry that was decoded, with that start and a type of that name, and no others.
-  Which spellings count as the same name is only tested.
-- Once its names are matched and its slots sorted, a current template is refused just when it would
-  fail the check that every template gets. The words of the refusal are only tested.
-- Python is given those same visit types, and when it chooses the gap, that step and those weights.
-  The working time that it's given is exactly the open minutes that no break covers.
+  break or of closed time, no minute is booked twice, and every booking rule is kept. These rules
+  are checked at run time, on every template that you, Python or the search proposes. It's proved
+  that the check can't be skipped, and passes just the templates that keep them.
+- If you have booking rules, no template is scored or printed until it has passed that check.
+  Noticing that you have any is only tested, but a printed template has passed either way.
+- You're only told "no template keeps the booking rules" if none would pass that check, in any order
+  and at any times, however large the day. Without booking rules, the refusal is "no order of the
+  slots fits between the breaks", and that one is only tested.
+- The command searches and compares at most once, so it can't try again until the new template
+  wins. It uses your hours, breaks, step, visit types, booking rules and weights, and just the seed,
+  numbers of days and tries that the options give.
+- Your current template is the old template. None of its slots is moved, added or dropped, each has
+  the type that you named, and no gaps are tried on it. Which spellings count as the same name is
+  only tested, and [REVIEWS.md](REVIEWS.md) has some that wrongly don't.
+- A current template that breaks a rule is refused. One that keeps them all passes the check, but
+  finding a type for each name and putting the entries in order first are only tested.
+- Python is given your visit types, and when it chooses the gap, your step and weights. The working
+  time that it's given is exactly the open minutes that no break covers.
 - The search starts from the old template, and returns one that scored at least as well on the
   search days as any that it played, including the old one.
-- The totals that are compared come from playing both templates on test days with the same seed and
-  day numbers, which Python was asked to invent. No test day has the number of a search day, and
-  none is invented until the search has finished. That different numbers give different days is
-  only tested.
+- Both templates are compared on the same test days. Python is asked for each day by the seed and a
+  number. No test day has the number of a search day, and none is invented until the search has
+  finished. That different numbers give different days is only tested.
 - The report says to use the new template, and has its timetable, if its weighted score on the test
   days is strictly lower. Otherwise it says to keep the old one, and has that timetable.
 - The timetable's entries are in order of time. Every slot and every break has one, with the right
-  times and name, and nothing else does. Turning them into lines of text is only tested.
+  times and name, and nothing else does.
 
 ## What's only tested
 - Inventing days: lengths are log-normal and independent, with the mean, spread and no-shows that
