@@ -55,3 +55,61 @@ README.md or NOTES.md names each of these gaps, so they aren't counted as bugs.
   byte-order mark or a repeated field. Odd entries, 24:00, and extreme weights, spreads and seeds.
 - Killing Python during the search gave no report and exit 101, as README.md says.
 - Current templates of 96 and 288 slots took 11 s and 32 s. One of 1,440 took 28 s for 1,000 tries.
+
+## 2027-01-08, at 4a131bc
+This review looked where the one above didn't, and found no new bug. The name bug is still there.
+
+### More cases of the name bug
+Each of these is a clinic like the bug's above, with other names.
+
+- **The blank braille cell, U+2800,** shows as a space. Types named `"A"` and `"A\u2800"` are both
+  accepted and print alike, and so do `"(break)\u2800"` and a break. A type named just `"\u2800"`
+  prints as nothing. NOTES.md rules out all three, so each should exit with 1, but exits with 0.
+- **A tab or newline between words** isn't taken as a space. For a type named `"A B"`, the entry
+  `"A\tB"` exits with 1, though it's accepted with a no-break space.
+
+### For the owner to decide
+README.md or NOTES.md names both gaps, so they aren't counted as bugs.
+
+1. **Should the search make long moves for a clinic with no booking rules?** This is question 1
+   above, but it also happens with no current template. At the default options this clinic is told
+   "Keep the old template" at 18.2, with A at 08:00 running into the break. A day that starts after
+   that break scores 0.0, and is found with `--seed 3`, `--tries 100000` or `"most_in_a_row": 99`.
+   Of 482 lightly booked clinics, on 60 search days, 20 ended over 10% and a point worse than with
+   that empty rule. Of four run again at the defaults, the two with an idle weight of 0 stayed
+   worse. A cure would change the answers that rules 9 and 11 in NOTES.md hold still.
+
+       {"opens": "08:00", "closes": "14:00", "weights": {"idle": 0},
+        "breaks": [{"from": "08:45", "to": "09:15"}, {"from": "10:45", "to": "11:00"}],
+        "visit_types": [
+          {"name": "A", "count": 2, "slot_minutes": 45, "mean_minutes": 54, "spread_minutes": 7}]}
+
+2. **Should giving up point to `current_template`?** It says "list them in an order that fits", and
+   there may be no such order. Take 08:00 to 18:00, with breaks 09:10-09:20 and 12:00-12:30, and:
+   - 14 types, each with two 15-minute slots
+   - one 10-minute Refill
+   - two 30-minute Therapy slots, fixed at 16:50 and 17:30, with `"most_in_a_row": 1`
+
+   The command gives up wherever Refill is listed among the 14. Yet the day can be booked with 70
+   minutes to spare, with Refill at 17:20, and that's accepted as a `current_template`. This day
+   was built to be hard, and no drawn one was given up on.
+
+### What was tried, and held
+- Rules 9 and 11, against builds of 3c433a7 and 4d12f05. 400 drawn clinics printed the same bytes
+  as before current templates, and the 200 with no booking rules the same as before those too. The
+  two older examples took as long as before, within a noise of about 15%.
+- 730 full days with booking rules, against a separate model of the ticket's old template. The gap,
+  the times and the score all matched.
+- 1,488 tight days with no booking rules, four types and at most 30 visits, against a separate
+  packer. It said "no order of the slots fits" for just the 797 that had none, and never gave up.
+- 3,900 days with booking rules and 2 to 30 types, each built from a known template. All were
+  booked. Impossible days with up to 150 types, or 500 unused ones, each ended within 3 s.
+- 400 full days whose visits take just their slots. The search matched what it reached from the
+  known template on all but three, and was within 10 points on those.
+- 96 types, each with its own window and a step of 1, took 20 s at the default options.
+- Names in Persian, Hebrew and Japanese, and with emoji, combining accents, quotes, escape codes or
+  the report's own words. Nulls, extreme run limits, a repeated break, and malformed options.
+- An empty or hostile environment, a folder with its own random.py and telehealth.py, and the
+  program linked, or moved with main.foreign. A closed or full output exited with 2.
+- Three runs at once, with the file replaced under them and one paused for 40 s, printed the same
+  report. Interrupting or killing the command printed nothing, and ended Python too.
