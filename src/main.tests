@@ -677,3 +677,72 @@ test "a mistake in the current template exits with 1" with scenarios {
       == CommandResult { exit_code: 1, stderr: "spacing: current_template: {problem}\n" }
   })
 }
+
+test "a current template that starts after a break is moved to opening time" with scenarios {
+  clinic = `
+    {"opens": "09:00", "closes": "14:00",
+     "breaks": [{"from": "10:00", "to": "10:15"}, {"from": "11:30", "to": "12:00"}],
+     "visit_types": [
+      {"name": "A", "count": 2, "slot_minutes": 30, "mean_minutes": 35, "spread_minutes": 0},
+      {"name": "B", "count": 2, "slot_minutes": 20, "mean_minutes": 26, "spread_minutes": 0}],
+     "current_template": [
+      {"start": "10:15", "type": "A"}, {"start": "10:50", "type": "A"},
+      {"start": "12:00", "type": "B"}, {"start": "12:25", "type": "B"}]}
+    `
+
+  with_clinic(clinic, () => {
+    expect run_command("clinic.json --search-days 1 --test-days 1 --tries 5000") == CommandResult {
+      stdout: """
+        Use the new template. It scored better on 1 test day that the search never saw.
+
+        09:00-09:30  A
+        09:35-09:55  B
+        10:00-10:15  (break)
+        10:15-10:45  A
+        10:50-11:10  B
+        11:30-12:00  (break)
+
+        Minutes per day  Old (current)  New
+        Waiting                    1.0  0.0
+        Idle                      65.0  0.0
+        Overtime                   0.0  1.0
+        Score                     66.0  2.0
+
+        Score = 1 x waiting + 1 x idle + 2 x overtime. Lower is better.
+
+        """,
+    }
+  })
+}
+
+test "with no booking rules, a better day beyond the breaks is found" with scenarios {
+  clinic = `
+    {"opens": "08:00", "closes": "14:00", "weights": {"idle": 0},
+     "breaks": [{"from": "08:45", "to": "09:15"}, {"from": "10:45", "to": "11:00"}],
+     "visit_types": [
+      {"name": "A", "count": 2, "slot_minutes": 45, "mean_minutes": 54, "spread_minutes": 7}]}
+    `
+
+  with_clinic(clinic, () => {
+    expect run_command("clinic.json --search-days 20 --test-days 200 --tries 5000")
+      == CommandResult {
+        stdout: """
+          Use the new template. It scored better on 200 test days that the search never saw.
+
+          08:45-09:15  (break)
+          09:15-10:00  A
+          10:45-11:00  (break)
+          12:35-13:20  A
+
+          Minutes per day  Old (no gaps)    New
+          Waiting                    0.0    0.0
+          Idle                       0.4  176.4
+          Overtime                   9.0    0.0
+          Score                     18.0    0.0
+
+          Score = 1 x waiting + 0 x idle + 2 x overtime. Lower is better.
+
+          """,
+      }
+  })
+}
