@@ -1,6 +1,8 @@
 import random
-import ./clinic { VisitType }
-import ./fixtures { all_templates, draw_tiny_clinic, slots_at, small_clinic, template_at, visits }
+import ./clinic { Span, VisitType }
+import ./fixtures {
+  all_templates, draw_tiny_clinic, slots_at, small_clinic, spans, template_at, visits,
+}
 
 fn unsteady_clinic() -> Frozen<Clinic> {
   small_clinic([
@@ -63,6 +65,50 @@ test "the search can start from any template that a clinic could be using" (seed
   clinic = Frozen.of(Clinic { ..tiny.value, current_template: current.slots })
   expect Trial.run(clinic, plan_with(seed, 1, tries: 0)).shaped.template.slots == current.slots
   expect Trial.run(clinic, plan_with(seed, 1, tries: 50)).baseline.template.slots == current.slots
+}
+
+fn without_booking_rules(clinic: Clinic) -> Clinic {
+  visit_types = clinic.visit_types.map(visit => {
+    VisitType { ..visit, windows: none, fixed_starts: [], most_in_a_row: none }
+  })
+
+  Clinic { ..clinic, visit_types }
+}
+
+// Booking rules that leave every slot free to go wherever it could without them.
+type EmptyRule = run_of_all | whole_day | wherever_it_fits | on_an_unbooked_type
+
+fn with_empty_rule(clinic: Clinic, kind: Size, rule: EmptyRule) -> Clinic {
+  var visit_types = clinic.visit_types
+  visit = clinic.visit_types[kind]
+  match rule {
+    :run_of_all => visit_types[kind].most_in_a_row = visit.count
+    :whole_day => visit_types[kind].windows = [clinic.hours]
+    :wherever_it_fits => visit_types[kind].windows =
+      clinic.sessions().filter(span => span.end - span.start >= visit.slot_minutes)
+    :on_an_unbooked_type =>
+      visit_types.push(VisitType { ..visits(0, 5), windows: spans([(0, 5)]), most_in_a_row: 1 })
+  }
+
+  Clinic { ..clinic, visit_types }
+}
+
+test "a booking rule that rules nothing out never changes the new template" (seed: u16, tries: u8) {
+  var rng = random.new(seed)
+  var plain = without_booking_rules(draw_tiny_clinic(edit rng))
+  for edit visit in plain.visit_types { visit.spread_minutes = F64(rng.below(10)) }
+  templates = all_templates(Frozen.of(plain))
+  current = rng.choice(templates) else return
+  plain.current_template = current.slots
+
+  // A longer day gives the search room for long moves.
+  plain.hours = Span { start: 0, end: 60 * rng.between(1, 6) }
+  plan = Plan { seed, search_days: 3, test_days: 1, tries }
+  expected = Trial.run(Frozen.of(plain), plan).shaped.template.slots
+  for rule in EmptyRule.all {
+    ruled = with_empty_rule(plain, rng.below(plain.visit_types.size), rule)
+    expect (rule, Trial.run(Frozen.of(ruled), plan).shaped.template.slots) == (rule, expected)
+  }
 }
 
 // These visits are so long and unsteady that a day's totals, in seconds, tell it from any other.
