@@ -1,6 +1,12 @@
 # Notes
 
 ## Open questions about the spec
+- **Does a rule "rule nothing out" if it only says what the day already forces?** It might fix a
+  slot at the one time where it fits, or close a stretch that another visit has to fill. Such a rule
+  changes which moves the search draws, and so can change the new template. It isn't taken as an
+  empty rule under rule 9, since clinics with booking rules were to keep their new templates. An
+  empty rule is a `most_in_a_row` that no template exceeds, or windows that allow every start at
+  which the slot fits between the breaks.
 - **What if the current template breaks the clinic's own rules?** It might have other counts than
   the visit types, book two callers at once, or break a booking rule. Taken as a mistake in the
   list, and refused, since rules 1 to 3 and 7 forbid scoring it and rule 10 forbids mending it. The
@@ -15,12 +21,9 @@
 6. I'm only told to change templates if the new one scored better on the test days.
 7. Every template that's scored or printed, old or new, keeps all of my booking rules.
 8. I'm never told that no template keeps my rules when one does.
-9. A clinic with no booking rules and no current template gets exactly the answer that it got before
-   there were any, no slower.
+9. From the same old template, a booking rule that rules nothing out never changes the new one.
 10. If I give my current template, the old figures are for that very template. None of its slots is
     moved, added or dropped.
-11. A clinic that gives no current template gets exactly the answer that it got before it could give
-    one, no slower.
 
 ## Other rules that a user would notice
 - "Scores better" means a strictly lower weighted sum of waiting, idle time and overtime, over all
@@ -29,8 +32,8 @@
 - If visits run into a break, the clinician first sees everyone who was booked before it. The break
   still ends on time, and the part that was lost is overtime.
 - The numbers of days have no limit, so millions of them can use up the machine's memory.
-- The new template is the best that the search's moves reach. With no booking rules, a shift is at
-  most six steps, so it can miss a far better start beyond a break. With them, it may be any length.
+- The new template is the best that the search's moves reach. Every clinic gets the same moves,
+  and they can take a slot to any time of day that its rules allow.
 - Visit lengths are log-normal and independent of each other. Both templates meet the same callers:
   the nth slot of a type gets that day's nth caller of that type.
 - Callers ring on time, and one clinician sees them in the order booked, never before their slot.

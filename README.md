@@ -22,31 +22,31 @@ After about eight seconds, that prints:
     08:30-08:40  Refill
     08:40-08:50  Refill
     08:50-09:00  Refill
-    09:00-09:15  Follow-up
-    09:15-09:30  Follow-up
+    09:00-09:10  Refill
+    09:10-09:20  Refill
+    09:20-09:35  Follow-up
     09:35-09:50  Follow-up
     09:50-10:05  Follow-up
     10:10-10:25  Follow-up
     10:30-10:45  (break)
     10:45-11:00  Follow-up
-    11:05-11:15  Refill
-    11:15-11:25  Refill
-    11:25-11:35  Refill
-    11:35-11:50  Follow-up
-    11:50-12:20  New patient
+    11:00-11:15  Follow-up
+    11:20-11:35  Follow-up
+    11:40-11:55  Follow-up
+    11:55-12:25  New patient
     12:30-13:15  (break)
-    13:15-13:30  Follow-up
-    13:30-13:45  Follow-up
-    13:50-14:05  Follow-up
-    14:05-14:35  New patient
-    14:35-15:05  New patient
-    15:05-15:35  New patient
+    13:15-13:25  Refill
+    13:25-13:40  Follow-up
+    13:40-13:55  Follow-up
+    13:55-14:25  New patient
+    14:30-15:00  New patient
+    15:00-15:30  New patient
 
     Minutes per day  Old (no gaps)    New
-    Waiting                  183.5   62.4
-    Idle                      40.1   65.8
-    Overtime                  26.5   13.8
-    Score                    276.7  155.7
+    Waiting                  183.5   59.9
+    Idle                      40.1   61.8
+    Overtime                  26.5   14.8
+    Score                    276.7  151.3
 
     Score = 1 x waiting + 1 x idle + 2 x overtime. Lower is better.
 
@@ -134,7 +134,7 @@ from it, its column is headed `Old (current)`, and "Keep the old template" print
 time, with the visit types' own names.
 
 [examples/current_template.json](examples/current_template.json) is the first clinic with a day of
-its own. That day scores 207.9, and the new template 154.4.
+its own. That day scores 207.9, and the new template 152.8.
 
 The list is never mended. These exit with 1, and say what's wrong:
 - a `type` that names no visit type
@@ -195,4 +195,6 @@ Nor do they say that a run succeeds.
   with no minute to spare, but it may still give up on such a day.
 - That the same holds with booking rules, on tiny days and, for booking, on 100 days of 45 visits,
   and that the search reaches far windows and passes fixed slots.
+- That a `most_in_a_row` or a window that rules out no start or order leaves the new template as it
+  is without that rule, given the same old template.
 - That the command doesn't give up on a day with at most 30 visits and four types.

@@ -127,10 +127,6 @@ fn push_earlier(edit drafts: [Draft]) {
 
 pub fn random_move(template: Template, edit rng: random.Rng) -> Move {
   clinic = template.clinic
-  if not clinic.has_booking_rules() {
-    return block_move(template.slots.size, clinic.step, edit rng)
-  }
-
   unfixed = template.slots.filter(slot => not slot.is_fixed(clinic))
   if unfixed.is_empty() { return :series([]) }
 

@@ -40,26 +40,42 @@ test "a visit takes its gap to its new place" {
   expect after(:rotate(block(0, 2), 2)) == slots_at([(0, 65), (0, 150), (1, 175), (1, 200)])
 }
 
+// Returns the moves that make up the next try.
+fn random_series(template: Template, edit rng: random.Rng) -> List<Move> {
+  :series(moves) = random_move(template, edit rng) else panic("each try is a series")
+  moves
+}
+
+// Returns the order of the kinds that a single move asks for.
+fn order_after(template: Template, move: Move) -> List<Size> {
+  clinic = template.clinic
+  var slots = copy template.slots
+  match move {
+    :shift(_, _) => {}
+    :swap_ends(ends) | :trade(ends) => slots.swap(ends.first, ends.last)
+    :rotate(part, count) => for _ in 0..count { slots.insert(part.last, slots.remove(part.first)) }
+    :jump(at, start) => {
+      slots.insert(0, Slot { ..slots.remove(at), start })
+      slots.sort_by(slot => slot.start + slot.length(clinic) / 2)
+    }
+    :series(_) => panic("a series holds single moves")
+  }
+
+  slots.map(slot => slot.kind)
+}
+
 test "a move is only refused if its order can't fit" (seed: u8) {
   clinic = small_clinic([visits(1, 45), visits(2, 25), visits(3, 15)])
   var template = template_at(clinic, [(0, 60), (2, 105), (1, 150), (1, 175), (2, 200), (2, 215)])
   var rng = random.new(seed)
   for _ in 0..50 {
-    move = random_move(template, edit rng)
-    var order = template.slots.map(slot => slot.kind)
-    match move {
-      :shift(_, _) => {}
-      :swap_ends(ends) => order.swap(ends.first, ends.last)
-      :rotate(part, count) => for _ in 0..count {
-        order.insert(part.last, order.remove(part.first))
-      }
-      else => panic("only a clinic with booking rules has other moves")
+    for move in random_series(template, edit rng) {
+      order = order_after(template, move)
+      moved = apply(template, move)
+      expect (moved is not none) == packing.fits(clinic, order)
+      template = moved else continue
+      expect template.slots.map(slot => slot.kind) == order
     }
-
-    moved = apply(template, move)
-    expect (moved is not none) == packing.fits(clinic, order)
-    template = moved else continue
-    expect template.slots.map(slot => slot.kind) == order
   }
 }
 
@@ -91,7 +107,10 @@ test "every block is shifted both ways by the clinic's step, and reordered" {
   step: Length = each(1, 5, 10)
   template = long_template(step)
   var rng = random.new(1)
-  drawn = List.filled_by(10_000, _ => random_move(template, edit rng))
+
+  // In a longer series, the other moves would disturb the rest of the day.
+  tries = List.filled_by(10_000, _ => random_series(template, edit rng))
+  drawn = tries.filter(moves => moves.size == 1).map(moves => moves[0])
   for last in 0..12 {
     for first in 0..=last {
       whole = block(first, last)

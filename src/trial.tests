@@ -19,18 +19,14 @@ test "a template that's shaped on enough days wins" {
   expect Trial.run(unsteady_clinic(), plan_with(each(1..4), 100)).is_shaped_better()
 }
 
+// About one seed in 20 gives such a template, so a change to the search may need other seeds.
 test "a template that only suits its search day loses" {
-  var losses = 0
-  for seed in 1..=10 {
-    plan = plan_with(seed, 1)
-    trial = Trial.run(unsteady_clinic(), plan)
-    search_day = Sample.invent(trial.clinic, plan.search_numbers())
-    looked_better = score(search_day.play(trial.shaped.template), trial.clinic.weights)
-      < score(search_day.play(trial.baseline.template), trial.clinic.weights)
-    if looked_better and not trial.is_shaped_better() { losses += 1 }
-  }
-
-  expect losses > 0
+  plan = plan_with(each(16, 41, 59), 1)
+  trial = Trial.run(unsteady_clinic(), plan)
+  search_day = Sample.invent(trial.clinic, plan.search_numbers())
+  expect score(search_day.play(trial.shaped.template), trial.clinic.weights)
+    < score(search_day.play(trial.baseline.template), trial.clinic.weights)
+  expect not trial.is_shaped_better()
 }
 
 test "the same template gets the same totals, and a tie keeps the old one" {
