@@ -746,3 +746,65 @@ test "with no booking rules, a better day beyond the breaks is found" with scena
       }
   })
 }
+
+test "a gain of less than 1 point a day keeps the old template" with scenarios {
+  clinic = `
+    {"opens": "09:00", "closes": "10:00",
+     "visit_types": [
+      {"name": "Follow-up", "count": 2, "slot_minutes": 15, "mean_minutes": 17.9,
+       "spread_minutes": 0}],
+     "current_template": [
+      {"start": "09:00", "type": "Follow-up"}, {"start": "09:15", "type": "Follow-up"}]}
+    `
+
+  with_clinic(clinic, () => {
+    expect run_command("clinic.json --search-days 1 --test-days 3 --tries 2000") == CommandResult {
+      stdout: """
+        Keep the old template. The new one gained less than 1 point a day on 3 test days that the search never saw.
+
+        09:00-09:15  Follow-up
+        09:15-09:30  Follow-up
+
+        Minutes per day  Old (current)  New
+        Waiting                    2.9  0.0
+        Idle                       0.0  2.1
+        Overtime                   0.0  0.0
+        Score                      2.9  2.1
+
+        Score = 1 x waiting + 1 x idle + 2 x overtime. Lower is better.
+
+        """,
+    }
+  })
+}
+
+test "a gain of exactly 1 point a day is enough" with scenarios {
+  clinic = `
+    {"opens": "09:00", "closes": "10:00",
+     "visit_types": [
+      {"name": "Follow-up", "count": 2, "slot_minutes": 15, "mean_minutes": 18,
+       "spread_minutes": 0}],
+     "current_template": [
+      {"start": "09:00", "type": "Follow-up"}, {"start": "09:15", "type": "Follow-up"}]}
+    `
+
+  with_clinic(clinic, () => {
+    expect run_command("clinic.json --search-days 1 --test-days 3 --tries 2000") == CommandResult {
+      stdout: """
+        Use the new template. It scored better on 3 test days that the search never saw.
+
+        09:00-09:15  Follow-up
+        09:20-09:35  Follow-up
+
+        Minutes per day  Old (current)  New
+        Waiting                    3.0  0.0
+        Idle                       0.0  2.0
+        Overtime                   0.0  0.0
+        Score                      3.0  2.0
+
+        Score = 1 x waiting + 1 x idle + 2 x overtime. Lower is better.
+
+        """,
+    }
+  })
+}
