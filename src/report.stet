@@ -6,13 +6,19 @@ import ./sample { score }
 import ./template { Slot, Template }
 import ./trial { Trial }
 
+// The totals are seconds over all the test days, and a point is a weighted minute.
+spec fn gains_a_point_a_day(trial: Trial) -> Bool {
+  weights = trial.clinic.weights
+  score(trial.shaped.totals, weights) + 60 * trial.test_days
+    <= score(trial.baseline.totals, weights)
+}
+
 // Says which template to use, shows it, and compares the two.
 pub fn recommendation(trial: Trial) -> Text {
-  // The one timetable that's shown is the new one just when that scored better on the test days.
+  // The one timetable that's shown is the new one just when that gains enough on the test days.
   claim timetable.calls.size == 1
   claim before timetable(shown) {
-    if score(trial.shaped.totals, trial.clinic.weights)
-        < score(trial.baseline.totals, trial.clinic.weights) {
+    if gains_a_point_a_day(trial) {
       shown.slots == trial.shaped.template.slots
     } else {
       shown.slots == trial.baseline.template.slots
@@ -20,7 +26,7 @@ pub fn recommendation(trial: Trial) -> Text {
   }
 
   // The advice that the report opens with agrees with that timetable.
-  claim if trial.is_shaped_better() {
+  claim if gains_a_point_a_day(trial) {
     result.starts_with("Use the new template.")
   } else {
     result.starts_with("Keep the old template.")
