@@ -18,7 +18,7 @@
 3. No two callers are booked for the same minute.
 4. Both templates face the very same test days.
 5. The search never sees a test day.
-6. I'm only told to change templates if the new one scored better on the test days.
+6. I'm told to change templates just when the new one gains at least 1 point a day on the test days.
 7. Every template that's scored or printed, old or new, keeps all of my booking rules.
 8. I'm never told that no template keeps my rules when one does.
 9. From the same old template, a booking rule that rules nothing out never changes the new one.
@@ -26,8 +26,6 @@
     moved, added or dropped.
 
 ## Other rules that a user would notice
-- "Scores better" means a strictly lower weighted sum of waiting, idle time and overtime, over all
-  the test days. Any margin counts, even if both scores print alike. A tie keeps the old template.
 - Slots never overlap. To book more tightly, give a slot fewer minutes than the visit's average.
 - If visits run into a break, the clinician first sees everyone who was booked before it. The break
   still ends on time, and the part that was lost is overtime.

@@ -5,7 +5,8 @@ Shapes a telehealth clinic's daily appointment template against invented days.
 The clinic's old Python module, legacy/telehealth.py, plays a template through a day and picks the
 best uniform gap between slots. This command keeps that day player, starts from the old module's
 template, and searches for a better one by shifting and reordering whole blocks of slots. Then it
-plays both templates through the same fresh days, and prints the better one. A clinic can give
+plays both templates through the same fresh days, and prints the new one if it gains at least 1
+point a day, or else the old one. A clinic can give
 [the template that it uses today](#the-current-template), and then that's the old one.
 
 ## Running it
@@ -53,6 +54,10 @@ After about eight seconds, that prints:
 - **Waiting** is the time on hold, added up over all of a day's callers.
 - **Idle** is working time with no call, from opening until the last slot starts.
 - **Overtime** is time on a call during a break or after closing.
+
+The new template is recommended when its score, averaged over the test days and before rounding, is
+at least 1 point lower. Otherwise the report says "Keep the old template", prints that one, and says
+whether the new one "gained less than 1 point a day" or "scored no better".
 
 | Option | Default | |
 |-|-|-|
@@ -173,8 +178,9 @@ Nor do they say that a run succeeds.
 - Both templates are compared on the same test days. Python is asked for each day by the seed and a
   number. No test day has the number of a search day, and none is invented until the search has
   finished. That different numbers give different days is only tested.
-- The report says to use the new template, and has its timetable, if its weighted score on the test
-  days is strictly lower. Otherwise it says to keep the old one, and has that timetable.
+- The report says to use the new template, and has its timetable, if its weighted score, averaged
+  over the test days, is at least 1 point lower. Otherwise it says to keep the old one, and has that
+  timetable. Which reason it gives for that is only tested.
 - The timetable's entries are in order of time. Every slot and every break has one, with the right
   times and name, and nothing else does.
 

@@ -1,7 +1,7 @@
 // spacing CLINIC
 //
 // Shapes a clinic's daily template, tests it against the old Python module's uniform spacing, and
-// prints the better of the two.
+// prints the one to use.
 import cli
 import glue
 import io

@@ -808,3 +808,25 @@ test "a gain of exactly 1 point a day is enough" with scenarios {
     }
   })
 }
+
+test "the gain is weighted, averaged over the test days and not rounded" with scenarios {
+  // Waiting has a weight of 3, so 20 seconds of it are a point.
+  days = each(2, 5000)
+  (seconds_saved, advice) = each(
+    (20 * days, "Use the new template. It scored better"),
+    (20 * days - 1, "Keep the old template. The new one gained less than 1 point a day"),
+    (1, "Keep the old template. The new one gained less than 1 point a day"),
+    (0, "Keep the old template. The new one scored no better"),
+    (-1, "Keep the old template. The new one scored no better"),
+  )
+
+  // With no tries, Python plays the start of the search, and then the old and the new template.
+  for waiting in [0, 200_000, 200_000 - seconds_saved] {
+    Days.play.answer_next(Totals { waiting, idle: 0, overtime: 0 })
+  }
+
+  with_clinic(long_visit_first, () => {
+    expect run_command("clinic.json --search-days 7 --test-days {days} --tries 0").stdout.lines()[0]
+      == "{advice} on {days.with_commas()} test days that the search never saw."
+  })
+}

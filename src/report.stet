@@ -35,14 +35,14 @@ pub fn recommendation(trial: Trial) -> Text {
   claim any timetable(_) returned lines { result.contains(lines) }
 
   days = "{trial.test_days.with_noun("test day", "test days")} that the search never saw"
-  advice = if trial.is_shaped_better() {
-    "Use the new template. It scored better on {days}.\n\n{timetable(trial.shaped.template)}"
-  } else {
-    verdict = "Keep the old template. The new one scored no better on {days}."
-    "{verdict}\n\n{timetable(trial.baseline.template)}"
+  (advice, shown) = match trial.verdict() {
+    :worth_changing => ("Use the new template. It scored better", trial.shaped)
+    :gained_too_little =>
+      ("Keep the old template. The new one gained less than 1 point a day", trial.baseline)
+    :no_better => ("Keep the old template. The new one scored no better", trial.baseline)
   }
 
-  "{advice}\n{comparison(trial)}"
+  "{advice} on {days}.\n\n{timetable(shown.template)}\n{comparison(trial)}"
 }
 
 fn comparison(trial: Trial) -> Text {

@@ -143,17 +143,29 @@ fn choose_baseline(search_days: Sample) -> (Template, Minute?) {
 
 pub fn Trial.score_of(self, entrant: Entrant) -> i128 { score(entrant.totals, @clinic.weights) }
 
-// A tie keeps the old template.
-pub fn Trial.is_shaped_better(self) -> Bool {
-  claim result
-    == (score(@shaped.totals, @clinic.weights) < score(@baseline.totals, @clinic.weights))
+// A new template is worth changing to if it gains 1 point a day. Scores are in weighted seconds.
+const least_gain_per_day = 60
 
-  // Whatever the weights are, nobody is told to change for a day that's better in no way.
-  claim if result {
+// How the new template did against the old one on the test days.
+pub type Verdict = worth_changing | gained_too_little | no_better
+
+pub fn Trial.verdict(self) -> Verdict {
+  claim (result is :no_better)
+    == (score(@shaped.totals, @clinic.weights) >= score(@baseline.totals, @clinic.weights))
+
+  // Whatever the weights are, no gain is reported for a day that's better in no way.
+  claim if result is not :no_better {
     @shaped.totals.waiting < @baseline.totals.waiting
       or @shaped.totals.idle < @baseline.totals.idle
       or @shaped.totals.overtime < @baseline.totals.overtime
   }
 
-  @score_of(@shaped) < @score_of(@baseline)
+  gain = @score_of(@baseline) - @score_of(@shaped)
+  if gain >= i128(@test_days) * least_gain_per_day {
+    :worth_changing
+  } else if gain > 0 {
+    :gained_too_little
+  } else {
+    :no_better
+  }
 }

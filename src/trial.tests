@@ -16,7 +16,7 @@ fn plan_with(seed: Int, search_days: DayCount, tries: Size = 500) -> Plan {
 }
 
 test "a template that's shaped on enough days wins" {
-  expect Trial.run(unsteady_clinic(), plan_with(each(1..4), 100)).is_shaped_better()
+  expect Trial.run(unsteady_clinic(), plan_with(each(1..4), 100)).verdict() == :worth_changing
 }
 
 // About one seed in 20 gives such a template, so a change to the search may need other seeds.
@@ -26,13 +26,13 @@ test "a template that only suits its search day loses" {
   search_day = Sample.invent(trial.clinic, plan.search_numbers())
   expect score(search_day.play(trial.shaped.template), trial.clinic.weights)
     < score(search_day.play(trial.baseline.template), trial.clinic.weights)
-  expect not trial.is_shaped_better()
+  expect trial.verdict() == :no_better
 }
 
 test "the same template gets the same totals, and a tie keeps the old one" {
   trial = Trial.run(unsteady_clinic(), plan_with(1, 10, tries: 0))
   expect trial.shaped.totals == trial.baseline.totals and trial.baseline.totals.waiting > 0
-  expect not trial.is_shaped_better()
+  expect trial.verdict() == :no_better
 }
 
 test "the test days have no say in either template" {

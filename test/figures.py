@@ -184,7 +184,7 @@ class Reports(unittest.TestCase):
         if verdict.startswith("Use the new template."):
             new = model.play(shown, test_days)
             check_column(2, new)
-            self.assertLess(new["score"], old["score"])
+            self.assertGreaterEqual(old["score"] - new["score"], 60 * len(test_days))
         else:
             self.assertEqual(shown, old_template)
         return report
