@@ -830,3 +830,55 @@ test "the gain is weighted, averaged over the test days and not rounded" with sc
       == "{advice} on {days.with_commas()} test days that the search never saw."
   })
 }
+
+test "pasted names match, and print without their marks" with scenarios {
+  clinic = `
+    {"opens": "09:00", "closes": "10:00",
+     "visit_types": [
+      {"name": "\u202aRefill\u202c", "count": 2, "slot_minutes": 10, "mean_minutes": 10,
+       "spread_minutes": 0},
+      {"name": "New\tpatient", "count": 1, "slot_minutes": 30, "mean_minutes": 30,
+       "spread_minutes": 0}],
+     "current_template": [
+      {"start": "09:00", "type": "Refill"}, {"start": "09:10", "type": "\u2068New patient\u2069"},
+      {"start": "09:40", "type": "Refill\r\n"}]}
+    `
+
+  with_clinic(clinic, () => {
+    expect run_command("clinic.json --search-days 1 --test-days 1 --tries 0") == CommandResult {
+      stdout: """
+        Keep the old template. The new one scored no better on 1 test day that the search never saw.
+
+        09:00-09:10  Refill
+        09:10-09:40  New patient
+        09:40-09:50  Refill
+
+        Minutes per day  Old (current)  New
+        Waiting                    0.0  0.0
+        Idle                       0.0  0.0
+        Overtime                   0.0  0.0
+        Score                      0.0  0.0
+
+        Score = 1 x waiting + 1 x idle + 2 x overtime. Lower is better.
+
+        """,
+    }
+  })
+}
+
+test "a pasted name that reads as another, as a break or as nothing exits with 1" with scenarios {
+  (names, problem): (List<Str>, Str) = each(
+    (["Refill", `Refill\u202c`], `two visit types are named "Refill"`),
+    ([`(break)\u2800`], `"visit_types[0].name": can't be (break)`),
+    ([`\u2800`], `"visit_types[0].name": can't be blank`),
+  )
+
+  visit =
+    `{"name": "NAME", "count": 1, "slot_minutes": 10, "mean_minutes": 10, "spread_minutes": 0}`
+  visits = names.map(name => visit.replace("NAME", name)).join(",")
+  clinic = `{"opens": "09:00", "closes": "10:00", "visit_types": [LIST]}`.replace("LIST", visits)
+  with_clinic(clinic, () => {
+    expect run_command("clinic.json --search-days 1 --test-days 1 --tries 0")
+      == CommandResult { exit_code: 1, stderr: "spacing: {problem}\n" }
+  })
+}
