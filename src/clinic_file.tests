@@ -79,11 +79,15 @@ table Piece   | typed: Str | seen: Str {
   break_word  | "(break)"  | "(break)"
   space       | " "        | " "
   no_break    | "\u{a0}"   | " "
+  tab         | "\t"       | " "
+  line_end    | "\r\n"     | " "
+  braille     | "\u{2800}" | " "
   zero_width  | "\u{200b}" | ""
   direction   | "\u{200e}" | ""
   soft_hyphen | "\u{ad}"   | ""
+  override    | "\u{202e}" | ""
+  isolate     | "\u{2068}" | ""
   bell        | "\u{7}"    | "\u{fffd}"
-  override    | "\u{202e}" | "\u{fffd}"
 }
 
 // Returns each name of one piece or two, as it's typed and as it's seen.

@@ -95,3 +95,9 @@ pub fn all_templates(clinic: Frozen<Clinic>, booked: [Slot] = []) -> List<Templa
 
   found
 }
+
+pub fn every_char() -> List<Char> {
+  var chars = List<Char>()
+  for code in 0..=0x10ffff { chars.push(Char.of(u32(code)) else continue) }
+  chars
+}
