@@ -24,6 +24,8 @@
 9. From the same old template, a booking rule that rules nothing out never changes the new one.
 10. If I give my current template, the old figures are for that very template. None of its slots is
     moved, added or dropped.
+11. Names that differ only by extra spaces or invisible characters are one name, wherever I write
+    them.
 
 ## Other rules that a user would notice
 - Slots never overlap. To book more tightly, give a slot fewer minutes than the visit's average.
@@ -67,6 +69,7 @@
 - Breaks may overlap and be in any order. A day can't run past midnight.
 - A visit type may have a count of 0, but the day needs at least one visit. An unknown field is
   refused.
-- A type's name can't print as another's, as "(break)" or as nothing. Extra spaces and invisible
-  characters don't make a name different, but capitals do.
+- A type's name can't print as another's, as "(break)" or as nothing. A control character other than
+  a tab, carriage return or newline prints as "�", and so isn't invisible. Nor is a line or
+  paragraph separator.
 - A visit's mean is 1 to 1,440 minutes, and its spread 0 to 1,440.

@@ -91,6 +91,10 @@ Start from [examples/clinic.json](examples/clinic.json).
 | `mean_minutes`, `spread_minutes` | | The average and the standard deviation of how long it really takes. |
 | `no_show_percent` | 0 | How often the caller doesn't turn up. |
 
+Extra spaces and invisible characters don't make a name different, but capitals do. The direction
+marks U+202A to U+202E and U+2066 to U+2069 count as invisible, and the timetable leaves them out. A
+tab, carriage return, newline or blank braille cell (U+2800) counts as a space, and prints as one.
+
 ### Booking rules
 A visit type may also have any of these fields, and both templates keep them. They govern booked
 slots, and not how long calls really run.
@@ -131,8 +135,7 @@ To see what you'd gain over your own day, list its slots:
     ]
 
 Each entry is one slot, as long as its type's `slot_minutes`, and they may come in any order. `type`
-is a visit type's name. Extra spaces and invisible characters don't make a name different, but
-capitals do. A null is the same as leaving the field out.
+is a visit type's name. A null is the same as leaving the field out.
 
 This is then the old template, at just these times, and no gaps are tried on it. The search starts
 from it, its column is headed `Old (current)`, and "Keep the old template" prints it in order of
@@ -168,7 +171,7 @@ Nor do they say that a run succeeds.
   numbers of days and tries that the options give.
 - Your current template is the old template. None of its slots is moved, added or dropped, each has
   the type that you named, and no gaps are tried on it. Which spellings count as the same name is
-  only tested, and [REVIEWS.md](REVIEWS.md) has some that wrongly don't.
+  only tested.
 - A current template that breaks a rule is refused. One that keeps them all passes the check, but
   finding a type for each name and putting the entries in order first are only tested.
 - Python is given your visit types, and when it chooses the gap, your step and weights. The working
@@ -182,7 +185,7 @@ Nor do they say that a run succeeds.
   over the test days, is at least 1 point lower. Otherwise it says to keep the old one, and has that
   timetable. Which reason it gives for that is only tested.
 - The timetable's entries are in order of time. Every slot and every break has one, with the right
-  times and name, and nothing else does.
+  times and name, and nothing else does. How a name's characters print is only tested.
 
 ## What's only tested
 - Inventing days: lengths are log-normal and independent, with the mean, spread and no-shows that

@@ -1,7 +1,7 @@
 // Words what the command prints.
 
 import unicode
-import ./clinic { Clinic, Span, break_label }
+import ./clinic { Clinic, Span, break_label, tidied }
 import ./sample { score }
 import ./template { Slot, Template }
 import ./trial { Trial }
@@ -115,5 +115,5 @@ fn entries_of(template: Template) -> List<Entry> {
 fn timetable(template: Template) -> Text {
   claim before entries_of(shown) { identical(shown, template) }
 
-  unicode.format_table(entries_of(template).map(entry => ["{entry.span}", entry.label]), [])
+  unicode.format_table(entries_of(template).map(entry => ["{entry.span}", tidied(entry.label)]), [])
 }
