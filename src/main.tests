@@ -882,3 +882,48 @@ test "a pasted name that reads as another, as a break or as nothing exits with 1
       == CommandResult { exit_code: 1, stderr: "spacing: {problem}\n" }
   })
 }
+
+// Only the refill fits between the two fixed slots, and the other 14 types have too many orders.
+fn hard_day_with(current_template: Str) -> Text {
+  other = `{"name": "T#", "count": 2, "slot_minutes": 15, "mean_minutes": 15, "spread_minutes": 0}`
+  others = List.filled_by(14, at => other.replace("#", "{at + 1}")).join(",")
+  `
+    {"opens": "08:00", "closes": "18:00",
+     "breaks": [{"from": "09:10", "to": "09:20"}, {"from": "12:00", "to": "12:30"}],
+     "visit_types": [
+      {"name": "Refill", "count": 1, "slot_minutes": 10, "mean_minutes": 10, "spread_minutes": 0},
+      OTHERS,
+      {"name": "Therapy", "count": 2, "slot_minutes": 30, "mean_minutes": 30, "spread_minutes": 0,
+       "fixed_starts": ["16:50", "17:30"], "most_in_a_row": 1}],
+     "current_template": LIST}
+    `
+    .replace("OTHERS", others)
+    .replace("LIST", current_template)
+}
+
+test "giving up asks for a current template, and one that fits is accepted" with scenarios {
+  set_time_limit(120s)
+  command = "clinic.json --search-days 1 --test-days 1 --tries 0"
+  with_clinic(hard_day_with("null"), () => {
+    problem = "gave up fitting the slots to the booking rules"
+    expect run_command(command) == CommandResult {
+      exit_code: 1,
+      stderr: "spacing: {problem}: give a day that fits as current_template\n",
+    }
+
+    var slots: List<(Text, Text)> = [
+      ("16:50", "Therapy"),
+      ("17:20", "Refill"),
+      ("17:30", "Therapy"),
+    ]
+    for at in 0..28 {
+      start = 480 + 15 * at + if at < 4 { 0 } else if at < 14 { 20 } else { 60 }
+      slots.push((clinic.clock(start), "T{at / 2 + 1}"))
+    }
+
+    entries =
+      slots.map(((start, name)) => json.object().put("start", start).put("type", name).finish())
+    scenarios.write_file("clinic.json", hard_day_with("[{entries.join(",")}]"))
+    expect run_command(command).exit_code == 0
+  })
+}
