@@ -32,6 +32,12 @@ def booked_starts(result, names):
     return [span[:5] for span, _ in slots]
 
 
+def assert_gave_up(result, where):
+    advice = "give a day that fits as current_template"
+    message = f"spacing: gave up fitting the slots {where}: {advice}\n"
+    assert (result.returncode, result.stdout, result.stderr) == (1, "", message), result
+
+
 # Every minute is booked, and then every minute between 720 breaks.
 for every in [1, 2]:
     names = [f"type{minute}" for minute in range(0, 1440, every)]
@@ -42,7 +48,7 @@ for every in [1, 2]:
 # many orders to rule out, so the program has to give up instead of hanging.
 lengths = [*range(2, 76, 2), 20]
 result = run([visit_type(f"type{at}", each) for at, each in enumerate(lengths)], range(119, 1440, 120))
-assert result.returncode == 1 and "gave up" in result.stderr, result
+assert_gave_up(result, "between the breaks")
 
 # With three such sessions, it takes about 336,000 dead ends to rule out every order. That's within
 # the limit, so the program has to see it through.
@@ -93,4 +99,4 @@ def run_doomed(counts):
 result = run_doomed([7, 7, 7])
 assert result.returncode == 1 and "no template keeps the booking rules" in result.stderr, result
 result = run_doomed([4] * 10)
-assert result.returncode == 1 and "gave up" in result.stderr, result
+assert_gave_up(result, "to the booking rules")
