@@ -124,7 +124,8 @@ These are refused, with the visit type's name:
 
 If the day has enough minutes but the rules can't all be kept, the command says "no template keeps
 the booking rules". With over 30 visits or over four types, it may say that it gave up, and then
-there may or may not be a template. Giving up can take a few seconds and about 450 MB of memory.
+there may or may not be a template. If you know a day that fits, give it as `current_template`.
+Giving up can take a few seconds and about 450 MB of memory.
 
 ### The current template
 To see what you'd gain over your own day, list its slots:
@@ -174,6 +175,7 @@ Nor do they say that a run succeeds.
   only tested.
 - A current template that breaks a rule is refused. One that keeps them all passes the check, but
   finding a type for each name and putting the entries in order first are only tested.
+- The command never gives up on fitting the slots if you've given a current template.
 - Python is given your visit types, and when it chooses the gap, your step and weights. The working
   time that it's given is exactly the open minutes that no break covers.
 - The search starts from the old template, and returns one that scored at least as well on the

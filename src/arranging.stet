@@ -11,7 +11,7 @@ import ./template { Slot, Template, end_of, fixed_slots, has_no_template, keeps_
 
 pub table ArrangingError | message: Str {
   impossible             | "no template keeps the booking rules"
-  gave_up                | "gave up fitting the slots to the booking rules: list them in an order that fits"
+  gave_up                | "gave up fitting the slots to the booking rules: give a day that fits as current_template"
 }
 
 // Every order of a day this small is tried, however many dead ends that takes.

@@ -6,7 +6,7 @@ import ./clinic { Clinic, Span, first_fit }
 
 pub table PackingError | message: Str {
   impossible           | "no order of the slots fits between the breaks"
-  gave_up              | "gave up fitting the slots between the breaks: list them in an order that fits"
+  gave_up              | "gave up fitting the slots between the breaks: give a day that fits as current_template"
 }
 
 // This is bin packing, so a day with dozens of slot lengths could otherwise take years.
