@@ -7,10 +7,6 @@
   empty rule under rule 9, since clinics with booking rules were to keep their new templates. An
   empty rule is a `most_in_a_row` that no template exceeds, or windows that allow every start at
   which the slot fits between the breaks.
-- **What if the current template breaks the clinic's own rules?** It might have other counts than
-  the visit types, book two callers at once, or break a booking rule. Taken as a mistake in the
-  list, and refused, since rules 1 to 3 and 7 forbid scoring it and rule 10 forbids mending it. The
-  alternative is to score it as it stands, which would take exceptions to those rules.
 
 ## Rules that must always hold
 1. I get exactly as many visits of each type as I asked for.
@@ -39,6 +35,7 @@
 - Callers ring on time, and one clinician sees them in the order booked, never before their slot.
 - A no-show is known as its slot starts, and adds no waiting.
 - Time after the last slot has started isn't idle, so finishing early is rewarded.
+- A current template that breaks the clinic's own rules is refused, even if it's only overbooked.
 - An empty current template is a mistake, and isn't the same as none. Only the first mistake is
   reported: one in the rest of the file, then an unknown type, then the earliest slot that can't be
   booked, then a wrong count or a missing fixed slot, then a run that's too long.
