@@ -67,7 +67,8 @@ whether the new one "gained less than 1 point a day" or "scored no better".
 | `--seed N` | 1 | Chooses the days. The same seed gives the same answer. |
 
 The time taken grows with slots x search days x tries. All days are kept in memory, at about 100
-bytes for each day and 40 more for each of its visits.
+bytes for each day and 40 more for each of its visits. The numbers of days have no limit, so millions
+of them can use up the machine's memory.
 
 It exits with 0 whichever template wins, 1 if the clinic's file is wrong or its slots can't be
 fitted to its breaks and booking rules, 2 for a wrong option, a file that can't be read or a report
@@ -87,7 +88,7 @@ Start from [examples/clinic.json](examples/clinic.json).
 | `current_template` | none | The slots that the clinic books today. See [below](#the-current-template). |
 | `visit_types` | | A list with the fields below. |
 | `name`, `count` | | What it's called, and how many to book. |
-| `slot_minutes` | | How long its slot is in the template. |
+| `slot_minutes` | | How long its slot is. Slots never overlap, so to book more tightly, make this less than the visit's average. |
 | `mean_minutes`, `spread_minutes` | | The average and the standard deviation of how long it really takes. |
 | `no_show_percent` | 0 | How often the caller doesn't turn up. |
 
