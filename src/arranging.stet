@@ -6,13 +6,9 @@
 part proofs/arranging
 
 import ./clinic { Clinic, Minute, Span, are_apart, covers, first_fit, fits_in, minutes_per_day }
+import ./fit_error { FitError }
 import ./room { Group, are_kinds, groups_of }
 import ./template { Slot, Template, end_of, fixed_slots, has_no_template, keeps_rules, run_at }
-
-pub table ArrangingError | message: Str {
-  impossible             | "no template keeps the booking rules"
-  gave_up                | "gave up fitting the slots to the booking rules: give a day that fits as current_template"
-}
 
 // Every order of a day this small is tried, however many dead ends that takes.
 const small_day_visits = 30
@@ -57,7 +53,7 @@ pub fn arrange(clinic: Frozen<Clinic>, effort: Size = default_effort) -> Templat
   claim if succeeds { identical(result.clinic, clinic) }
 
   // Nobody is told that there's no template when there is one.
-  claim if fails ArrangingError.impossible { has_no_template(clinic) }
+  claim if fails FitError.impossible(:booking_rules) { has_no_template(clinic) }
 
   day = Day.of(clinic)
   left = clinic.visit_types.map(visit => visit.count - visit.fixed_starts.size)
@@ -72,7 +68,7 @@ pub fn arrange(clinic: Frozen<Clinic>, effort: Size = default_effort) -> Templat
     start_leads_to(day, start, slots)
   }
 
-  slots = arranger.book_rest(day, start, 0) else fail ArrangingError.impossible
+  slots = arranger.book_rest(day, start, 0) else fail FitError.impossible(:booking_rules)
   Template.of(clinic, slots) else panic("each slot was booked by the rules")
 }
 
@@ -86,7 +82,7 @@ fn Arranger.book_rest(edit self, day: Day, progress: Progress, free_at: Minute) 
   proved require every failed, from in @dead_ends { is_dead_end(day, failed, from) }
   claim every failed, from in @dead_ends { is_dead_end(day, failed, from) }
   claim if succeeds and result is none { is_dead_end(day, progress, free_at) }
-  claim never fails ArrangingError.impossible
+  claim never fails FitError.impossible(:booking_rules)
 
   if day.slots_left(progress) == 0 { return [] }
   if @dead_ends.get(progress) is some(failed_from) and failed_from <= free_at { return none }
@@ -100,7 +96,7 @@ fn Arranger.book_rest(edit self, day: Day, progress: Progress, free_at: Minute) 
     if @book_rest(day, after, slot.end(day.clinic)) is some(rest) { return [slot] + rest }
   }
 
-  if @dead_ends_allowed == 0 { fail ArrangingError.gave_up }
+  if @dead_ends_allowed == 0 { fail FitError.gave_up(:booking_rules) }
   @dead_ends_allowed -= 1
   @dead_ends[progress] = free_at
   none

@@ -28,7 +28,7 @@ test "rules that can't be kept are impossible" {
     VisitType { ..visits(1, 20), windows: spans([(105, 165)]) },
   )
 
-  expect arrange(small_clinic([visit])) fails ArrangingError.impossible
+  expect arrange(small_clinic([visit])) fails FitError.impossible(:booking_rules)
 }
 
 test "a template is found just when trying every start finds one" (seed: Int) {
@@ -36,7 +36,7 @@ test "a template is found just when trying every start finds one" (seed: Int) {
   for _ in 0..5 {
     clinic = draw_tiny_clinic(edit rng)
     if all_templates(clinic).is_empty() {
-      expect arrange(clinic) fails ArrangingError.impossible
+      expect arrange(clinic) fails FitError.impossible(:booking_rules)
     } else {
       _ = arrange(clinic)
     }
@@ -53,14 +53,13 @@ test "it only gives up with over 30 visits or over four types, and doesn't call 
   few = [visits(4, 2), visits(4, 3), visits(5, 4), visits(0, 5)]
   var clinic = copy crowded_clinic(few).value
   clinic.visit_types[0].count = 17
-  expect arrange(Frozen.of(clinic), effort: 0) fails ArrangingError.impossible
+  expect arrange(Frozen.of(clinic), effort: 0) fails FitError.impossible(:booking_rules)
 
   clinic.visit_types[0].count = 18
-  expect arrange(Frozen.of(clinic), effort: 0) fails ArrangingError.gave_up
-  expect arrange(
-    crowded_clinic(List.filled(4, visits(1, 2))),
-    effort: 0,
-  ) fails ArrangingError.gave_up
+  expect arrange(Frozen.of(clinic), effort: 0) fails FitError.gave_up(:booking_rules)
+  expect arrange(crowded_clinic(List.filled(4, visits(1, 2))), effort: 0) fails FitError.gave_up(
+    :booking_rules
+  )
 }
 
 // Draws a day's slots, with a few spare minutes at most, and then rules that those slots keep.
@@ -117,5 +116,5 @@ test "a large day is known to be impossible if a window is overfull or a run can
   )
 
   clinic = small_clinic(List.filled(13, visits(1, 5)) + ruled)
-  expect arrange(clinic, effort: 100) fails ArrangingError.impossible
+  expect arrange(clinic, effort: 100) fails FitError.impossible(:booking_rules)
 }

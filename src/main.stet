@@ -6,11 +6,10 @@ import cli
 import glue
 import io
 import system
-import ./arranging
 import ./clinic { Clinic }
 import ./clinic_file
+import ./fit_error { FitError }
 import ./old_module { OldModule }
-import ./packing
 import ./report
 import ./sample { DayCount }
 import ./trial { Plan, Trial }
@@ -82,8 +81,7 @@ fn main() -> u8 {
     return match failure {
       io.Error(e) => report_error(2, "{e}")
       clinic_file.InvalidClinic(e) => report_error(1, e.message)
-      packing.PackingError(e) => report_error(1, e.message)
-      arranging.ArrangingError(e) => report_error(1, e.message)
+      FitError(e) => report_error(1, e.message())
       glue.LibraryError(e) => report_error(3, "the Python module failed: {e.message}")
       sample.BrokenTemplate(_) => report_error(3, "the Python module's template breaks a rule")
     }

@@ -3,11 +3,7 @@
 
 import random
 import ./clinic { Clinic, Span, first_fit }
-
-pub table PackingError | message: Str {
-  impossible           | "no order of the slots fits between the breaks"
-  gave_up              | "gave up fitting the slots between the breaks: give a day that fits as current_template"
-}
+import ./fit_error { FitError }
 
 // This is bin packing, so a day with dozens of slot lengths could otherwise take years.
 const default_max_dead_ends = 500_000
@@ -15,6 +11,8 @@ const dead_ends_per_restart = 1000
 
 // Returns the kind of each visit, in the file's order if that fits.
 pub fn fitting_order(clinic: Clinic, max_dead_ends: Size = default_max_dead_ends) -> List<Size> {
+  claim never fails FitError.impossible(:booking_rules)
+
   var listed = List<Size>()
   for kind, visit in clinic.visit_types { listed.grow_by(visit.count, kind) }
   if fits(clinic, listed) { return listed }
@@ -35,16 +33,16 @@ pub fn fitting_order(clinic: Clinic, max_dead_ends: Size = default_max_dead_ends
       dead_ends_allowed,
     }
 
-    is_placed = packer.place_rest(0, clinic.booked_minutes()) catch :gave_up {
+    is_placed = packer.place_rest(0, clinic.booked_minutes()) catch :gave_up(_) {
       rng.shuffle(edit lengths)
       continue
     }
 
-    if not is_placed { fail PackingError.impossible }
+    if not is_placed { fail FitError.impossible(:breaks) }
     return packer.placed.map(length => by_length[length].remove(0))
   }
 
-  fail PackingError.gave_up
+  fail FitError.gave_up(:breaks)
 }
 
 // Returns whether the kinds fit in this order, with each slot as early as it can be.
@@ -72,6 +70,8 @@ type Packer {
 }
 
 fn Packer.place_rest(edit self, free_at: Int, minutes_left: Int) -> Bool {
+  claim never fails FitError.impossible(_)
+
   if minutes_left == 0 { return true }
   room = @sessions.sum(span => max(span.end - max(span.start, free_at), 0))
   if minutes_left > room { return false }
@@ -90,7 +90,7 @@ fn Packer.place_rest(edit self, free_at: Int, minutes_left: Int) -> Bool {
     @left[at] += 1
   }
 
-  if @dead_ends_allowed == 0 { fail PackingError.gave_up }
+  if @dead_ends_allowed == 0 { fail FitError.gave_up(:breaks) }
   @dead_ends_allowed -= 1
   @dead_ends[@left] = free_at
   false

@@ -12,15 +12,15 @@ test "a full day is reordered to leave nothing over before the break" {
 }
 
 test "a day can have enough minutes and still no room" {
-  expect fitting_order(small_clinic([visits(3, 50)])) fails PackingError.impossible
-  expect fitting_order(small_clinic([visits(1, 95)])) fails PackingError.impossible
+  expect fitting_order(small_clinic([visits(3, 50)])) fails FitError.impossible(:breaks)
+  expect fitting_order(small_clinic([visits(1, 95)])) fails FitError.impossible(:breaks)
 }
 
 test "giving up isn't reported as impossible" {
   expect fitting_order(
     small_clinic([visits(2, 45), visits(3, 20)]),
     max_dead_ends: 0,
-  ) fails PackingError.gave_up
+  ) fails FitError.gave_up(:breaks)
 }
 
 type Steps = Int where 1 <= it <= 12
@@ -39,7 +39,7 @@ test "an order is found just when the slots can be split between the sessions" (
     order = fitting_order(clinic)
     expect order.sorted() == [0, 1, 2, 3, 4] and fits(clinic, order)
   } else {
-    expect fitting_order(clinic) fails PackingError.impossible
+    expect fitting_order(clinic) fails FitError.impossible(:breaks)
   }
 }
 

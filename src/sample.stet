@@ -1,7 +1,7 @@
 // Invented days for one clinic, and what the old module can do with them.
 
-import ./arranging { ArrangingError }
 import ./clinic { Clinic, Weights }
+import ./fit_error { FitError }
 import ./old_module { Days, Totals }
 import ./packing
 import ./spacing { Uniform, choices }
@@ -47,7 +47,7 @@ pub fn Sample.play(self, template: Template) -> Totals {
 
 pub fn Sample.best_uniform(self) -> Uniform {
   claim if succeeds { identical(result.template.clinic, @clinic) }
-  claim if fails ArrangingError.impossible { has_no_template(@clinic) }
+  claim if fails FitError.impossible(:booking_rules) { has_no_template(@clinic) }
 
   // The old module gets a fair chance: the clinic's own step and weights, and its choice is kept.
   claim before Days.best_uniform_gap(_, order, step, weights) {

@@ -1,7 +1,8 @@
 // Spaces the old template for a clinic that has booking rules, which the old module doesn't know.
 
-import ./arranging { ArrangingError }
+import ./arranging
 import ./clinic { Clinic, Minute, Span, first_fit }
+import ./fit_error { FitError }
 import ./template { Slot, Template, has_no_template, with_fixed }
 
 // A template with the same gap after every unfixed slot.
@@ -13,7 +14,7 @@ pub fn choices(clinic: Frozen<Clinic>) -> List<Uniform> {
     every choice in result { identical(choice.template.clinic, clinic) }
   }
 
-  claim if fails ArrangingError.impossible { has_no_template(clinic) }
+  claim if fails FitError.impossible(:booking_rules) { has_no_template(clinic) }
 
   var listed = List<Slot>()
   for kind, visit in clinic.visit_types {

@@ -69,7 +69,7 @@ test "the choices are those of a minute-by-minute model, unless it passes over e
     if not expected.is_empty() {
       expect choices(clinic).map(choice => (choice.gap, copy choice.template.slots)) == expected
     } else if all_templates(clinic).is_empty() {
-      expect choices(clinic) fails arranging.ArrangingError.impossible
+      expect choices(clinic) fails FitError.impossible(:booking_rules)
     } else {
       expect choices(clinic)[0].gap == 0
     }

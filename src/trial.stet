@@ -1,9 +1,8 @@
 // Shapes a new template on one set of days, and tests it against the old one on another.
 
-import ./arranging { ArrangingError }
 import ./clinic { Clinic, Minute }
+import ./fit_error { FitError }
 import ./old_module { Days, Totals }
-import ./packing { PackingError }
 import ./sample { DayCount, DayNumbers, Sample, score }
 import ./search
 import ./template { Template, has_no_template }
@@ -115,12 +114,10 @@ pub fn Trial.run(clinic: Frozen<Clinic>, plan: Plan) -> Trial {
   claim never uses Days.play except [Sample.play]
 
   // It only says that no template keeps the booking rules if that's true.
-  claim if fails ArrangingError.impossible { has_no_template(clinic) }
+  claim if fails FitError.impossible(:booking_rules) { has_no_template(clinic) }
 
   // Giving up asks for a current template, so it never happens to a clinic that has given one.
-  claim if fails ArrangingError.gave_up or fails PackingError.gave_up {
-    clinic.current_template is none
-  }
+  claim if fails FitError.gave_up(_) { clinic.current_template is none }
 
   search_days = Sample.invent(clinic, plan.search_numbers())
   (baseline, uniform_gap) = choose_baseline(search_days)
