@@ -1,6 +1,8 @@
 // Small clinics and templates for the tests of other modules.
 import random
 import ./clinic { Clinic, Count, Length, Minute, Span, VisitType, Weights, first_fit }
+import ./old_module { Totals }
+import ./sample { DayCount, DayNumbers, Sample }
 import ./template { Slot, Template }
 
 // Visits that always last just as long as their slots.
@@ -37,6 +39,20 @@ pub fn slots_at(pairs: [(Size, Minute)]) -> List<Slot> {
 
 pub fn template_at(clinic: Frozen<Clinic>, pairs: [(Size, Minute)]) -> Template {
   Template.of(clinic, slots_at(pairs)) else panic("the test's slots break a rule")
+}
+
+pub fn sample_of(
+  clinic: Frozen<Clinic>,
+  count: DayCount = 1,
+  seed: Int = 1,
+  first: Int = 0,
+) -> Sample {
+  Sample.invent(clinic, DayNumbers { seed, first, count })
+}
+
+// Plays slots of kind 0 at these times.
+pub fn play_at(sample: Sample, starts: [Minute]) -> Totals {
+  sample.play(template_at(sample.clinic, starts.map(start => (0, start))))
 }
 
 // Draws a clinic of twelve 5-minute steps, with any mix of rules. It may have no template, but its

@@ -10,6 +10,7 @@ import ./clinic { Clinic }
 import ./clinic_file
 import ./fit_error { FitError }
 import ./old_module { OldModule }
+import ./old_template
 import ./report
 import ./sample { DayCount }
 import ./trial { Plan, Trial }
@@ -83,7 +84,8 @@ fn main() -> u8 {
       clinic_file.InvalidClinic(e) => report_error(1, e.message)
       FitError(e) => report_error(1, e.message())
       glue.LibraryError(e) => report_error(3, "the Python module failed: {e.message}")
-      sample.BrokenTemplate(_) => report_error(3, "the Python module's template breaks a rule")
+      old_template.BrokenTemplate(_) =>
+        report_error(3, "the Python module's template breaks a rule")
     }
   }
 

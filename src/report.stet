@@ -49,10 +49,10 @@ fn comparison(trial: Trial) -> Text {
   baseline = trial.baseline.totals
   shaped = trial.shaped.totals
   weights = trial.clinic.weights
-  origin = match trial.uniform_gap {
-    none => "current"
-    some(0) => "no gaps"
-    some(gap) => "{gap}-minute gaps"
+  origin = match trial.old_origin {
+    :current => "current"
+    :uniform_gap(0) => "no gaps"
+    :uniform_gap(gap) => "{gap}-minute gaps"
   }
 
   columns = unicode.format_table(

@@ -1,11 +1,8 @@
 // Invented days for one clinic, and what the old module can do with them.
 
 import ./clinic { Clinic, Weights }
-import ./fit_error { FitError }
-import ./old_module { Days, Totals }
-import ./packing
-import ./spacing { Uniform, choices }
-import ./template { Template, has_no_template }
+import ./old_module { Days, Spacing, Totals }
+import ./template { Template }
 
 pub type DayCount = Int where it >= 1
 
@@ -17,8 +14,6 @@ pub type Sample {
   pub readonly numbers: DayNumbers,
   days: Days,
 }
-
-pub data BrokenTemplate {}
 
 pub fn Sample.invent(clinic: Frozen<Clinic>, numbers: DayNumbers) -> Sample {
   claim if succeeds {
@@ -45,41 +40,9 @@ pub fn Sample.play(self, template: Template) -> Totals {
   @days.play(template.slots)
 }
 
-pub fn Sample.best_uniform(self) -> Uniform {
-  claim if succeeds { identical(result.template.clinic, @clinic) }
-  claim if fails FitError.impossible(:booking_rules) { has_no_template(@clinic) }
-
-  // The old module gets a fair chance: the clinic's own step and weights, and its choice is kept.
-  claim before Days.best_uniform_gap(_, order, step, weights) {
-    step == @clinic.step
-      and weights == @clinic.weights
-      and any packing.fitting_order(clinic, _) returned fitted {
-        identical(clinic, @clinic.value) and order == fitted
-      }
-  }
-
-  claim if succeeds and not @clinic.has_booking_rules() {
-    any Days.best_uniform_gap(_, _, _, _) returned chosen {
-      result.gap == chosen.gap and result.template.slots == chosen.slots
-    }
-  }
-
-  // It scores templates that nothing has checked, so it's never asked where there are booking
-  // rules.
-  claim before Days.best_uniform_gap(_, _, _, _) { not @clinic.has_booking_rules() }
-
-  if @clinic.has_booking_rules() { return @cheapest(choices(@clinic)) }
-
-  order = packing.fitting_order(@clinic)
-  best = @days.best_uniform_gap(order, @clinic.step, @clinic.weights)
-  template = Template.of(@clinic, best.slots) else fail BrokenTemplate {}
-  Uniform { gap: best.gap, template }
-}
-
-// The first wins a tie.
-fn Sample.cheapest(self, uniforms: [Uniform]) -> Uniform {
-  scores = uniforms.map(uniform => score(@play(uniform.template), @clinic.weights))
-  uniforms[scores.find_min_by(points => points) else panic("there's a template to choose")]
+// Asks the old module to space these kinds in this order. Nothing has checked its slots.
+pub fn Sample.best_uniform_gap(self, order: [Size]) -> Spacing {
+  @days.best_uniform_gap(order, @clinic.step, @clinic.weights)
 }
 
 // A lower score is better.

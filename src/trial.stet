@@ -1,8 +1,9 @@
 // Shapes a new template on one set of days, and tests it against the old one on another.
 
-import ./clinic { Clinic, Minute }
+import ./clinic { Clinic }
 import ./fit_error { FitError }
 import ./old_module { Days, Totals }
+import ./old_template { Origin, best_uniform }
 import ./sample { DayCount, DayNumbers, Sample, score }
 import ./search
 import ./template { Template, has_no_template }
@@ -41,7 +42,7 @@ pub data Entrant { template: Template, totals: Totals }
 pub type Trial {
   pub readonly clinic: Frozen<Clinic>,
   pub readonly test_days: DayCount,
-  pub readonly uniform_gap: Minute?,  // none if the baseline is the current template
+  pub readonly old_origin: Origin,
   pub readonly baseline: Entrant,
   pub readonly shaped: Entrant,
 }
@@ -65,15 +66,16 @@ pub fn Trial.run(clinic: Frozen<Clinic>, plan: Plan) -> Trial {
 
   // A clinic's current template is the old one, slot for slot, and no gaps are tried on it.
   claim if succeeds and clinic.current_template is some(slots) {
-    result.baseline.template.slots == slots and result.uniform_gap is none
+    result.baseline.template.slots == slots and result.old_origin is :current
   }
 
-  claim before Sample.best_uniform(_) { clinic.current_template is none }
+  claim before best_uniform(_) { clinic.current_template is none }
 
   // Otherwise the old template has the best uniform gap. The new one is always the search's.
   claim if succeeds and clinic.current_template is none {
-    any Sample.best_uniform(_) returned chosen {
-      chosen.template.slots == result.baseline.template.slots and chosen.gap == result.uniform_gap
+    any best_uniform(_) returned chosen {
+      chosen.template.slots == result.baseline.template.slots
+        and result.old_origin == :uniform_gap(chosen.gap)
     }
   }
 
@@ -87,7 +89,7 @@ pub fn Trial.run(clinic: Frozen<Clinic>, plan: Plan) -> Trial {
   }
 
   // Both are chosen on the search days, before any test day has been invented.
-  claim before Sample.best_uniform(days) { days.numbers == plan.search_numbers() }
+  claim before best_uniform(days) { days.numbers == plan.search_numbers() }
   claim before search.improve(days, _, _) { days.numbers == plan.search_numbers() }
   claim before Sample.invent(_, numbers) {
     numbers == plan.search_numbers()
@@ -100,7 +102,7 @@ pub fn Trial.run(clinic: Frozen<Clinic>, plan: Plan) -> Trial {
       and if clinic.current_template is some(slots) {
         start.slots == slots
       } else {
-        any Sample.best_uniform(_) returned chosen { start.slots == chosen.template.slots }
+        any best_uniform(_) returned chosen { start.slots == chosen.template.slots }
       }
   }
 
@@ -120,28 +122,17 @@ pub fn Trial.run(clinic: Frozen<Clinic>, plan: Plan) -> Trial {
   claim if fails FitError.gave_up(_) { clinic.current_template is none }
 
   search_days = Sample.invent(clinic, plan.search_numbers())
-  (baseline, uniform_gap) = choose_baseline(search_days)
-  shaped = search.improve(search_days, baseline, plan.tries)
+  baseline = old_template.choose(search_days)
+  shaped = search.improve(search_days, baseline.template, plan.tries)
 
   test_days = Sample.invent(clinic, plan.test_numbers())
   Trial {
     clinic,
     test_days: plan.test_days,
-    uniform_gap,
-    baseline: Entrant { template: baseline, totals: test_days.play(baseline) },
+    old_origin: baseline.origin,
+    baseline: Entrant { template: baseline.template, totals: test_days.play(baseline.template) },
     shaped: Entrant { template: shaped, totals: test_days.play(shaped) },
   }
-}
-
-// Returns the old template, and its gap unless it's the clinic's current one.
-fn choose_baseline(search_days: Sample) -> (Template, Minute?) {
-  if search_days.clinic.current_template is some(slots) {
-    current = Template.of(search_days.clinic, slots) else panic("the clinic's file was checked")
-    return (current, none)
-  }
-
-  uniform = search_days.best_uniform()
-  (uniform.template, uniform.gap)
 }
 
 pub fn Trial.score_of(self, entrant: Entrant) -> i128 { score(entrant.totals, @clinic.weights) }

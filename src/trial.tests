@@ -48,7 +48,7 @@ test "a current template is played as it is, though a gap would suit it better" 
   slots = slots_at([(0, 65), (0, 85)])
   clinic = Frozen.of(Clinic { ..small.value, current_template: slots })
   trial = Trial.run(clinic, Plan { seed: 1, search_days: 1, test_days: 1, tries: 100 })
-  expect trial.baseline.template.slots == slots and trial.uniform_gap is none
+  expect trial.baseline.template.slots == slots and trial.old_origin is :current
   expect trial.baseline.totals == Totals { waiting: 600, idle: 300, overtime: 300 }
   expect trial.shaped.template.slots == slots_at([(0, 60), (0, 90)])
 }
