@@ -9,8 +9,7 @@ import ./trial { Trial }
 // The totals are seconds over all the test days, and a point is a weighted minute.
 spec fn gains_a_point_a_day(trial: Trial) -> Bool {
   weights = trial.clinic.weights
-  score(trial.shaped.totals, weights) + 60 * trial.test_days
-    <= score(trial.baseline.totals, weights)
+  score(trial.new.totals, weights) + 60 * trial.test_days <= score(trial.old.totals, weights)
 }
 
 // Says which template to use, shows it, and compares the two.
@@ -19,9 +18,9 @@ pub fn recommendation(trial: Trial) -> Text {
   claim timetable.calls.size == 1
   claim before timetable(shown) {
     if gains_a_point_a_day(trial) {
-      shown.slots == trial.shaped.template.slots
+      shown.slots == trial.new.template.slots
     } else {
-      shown.slots == trial.baseline.template.slots
+      shown.slots == trial.old.template.slots
     }
   }
 
@@ -36,18 +35,16 @@ pub fn recommendation(trial: Trial) -> Text {
 
   days = "{trial.test_days.with_noun("test day", "test days")} that the search never saw"
   (advice, shown) = match trial.verdict() {
-    :worth_changing => ("Use the new template. It scored better", trial.shaped)
+    :worth_changing => ("Use the new template. It scored better", trial.new)
     :gained_too_little =>
-      ("Keep the old template. The new one gained less than 1 point a day", trial.baseline)
-    :no_better => ("Keep the old template. The new one scored no better", trial.baseline)
+      ("Keep the old template. The new one gained less than 1 point a day", trial.old)
+    :no_better => ("Keep the old template. The new one scored no better", trial.old)
   }
 
   "{advice} on {days}.\n\n{timetable(shown.template)}\n{comparison(trial)}"
 }
 
 fn comparison(trial: Trial) -> Text {
-  baseline = trial.baseline.totals
-  shaped = trial.shaped.totals
   weights = trial.clinic.weights
   origin = match trial.old_origin {
     :current => "current"
@@ -58,10 +55,10 @@ fn comparison(trial: Trial) -> Text {
   columns = unicode.format_table(
     [
       ["Minutes per day", "Old ({origin})", "New"],
-      row(trial, "Waiting", baseline.waiting, shaped.waiting),
-      row(trial, "Idle", baseline.idle, shaped.idle),
-      row(trial, "Overtime", baseline.overtime, shaped.overtime),
-      row(trial, "Score", trial.score_of(trial.baseline), trial.score_of(trial.shaped)),
+      row(trial, "Waiting", trial.old.totals.waiting, trial.new.totals.waiting),
+      row(trial, "Idle", trial.old.totals.idle, trial.new.totals.idle),
+      row(trial, "Overtime", trial.old.totals.overtime, trial.new.totals.overtime),
+      row(trial, "Score", trial.score_of(trial.old), trial.score_of(trial.new)),
     ],
     [:left, :right, :right],
   )
@@ -70,9 +67,8 @@ fn comparison(trial: Trial) -> Text {
   "{columns}\nScore = {formula}. Lower is better.\n"
 }
 
-fn row(trial: Trial, label: Str, baseline_seconds: i128, shaped_seconds: i128) -> List<Text> {
-  averages =
-    [baseline_seconds, shaped_seconds].map(seconds => F64(seconds) / 60.0 / F64(trial.test_days))
+fn row(trial: Trial, label: Str, old_seconds: i128, new_seconds: i128) -> List<Text> {
+  averages = [old_seconds, new_seconds].map(seconds => F64(seconds) / 60.0 / F64(trial.test_days))
   [label, averages[0].to_fixed(1), averages[1].to_fixed(1)]
 }
 

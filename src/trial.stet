@@ -3,7 +3,7 @@
 import ./clinic { Clinic }
 import ./fit_error { FitError }
 import ./old_module { Days, Totals }
-import ./old_template { Origin, best_uniform }
+import ./old_template { OldTemplate, Origin, best_uniform }
 import ./sample { DayCount, DayNumbers, Sample, score }
 import ./search
 import ./template { Template, has_no_template }
@@ -43,11 +43,10 @@ pub type Trial {
   pub readonly clinic: Frozen<Clinic>,
   pub readonly test_days: DayCount,
   pub readonly old_origin: Origin,
-  pub readonly baseline: Entrant,
-  pub readonly shaped: Entrant,
+  pub readonly old: Entrant,
+  pub readonly new: Entrant,
 }
-  claim identical(@baseline.template.clinic, @clinic)
-    and identical(@shaped.template.clinic, @clinic)
+  claim identical(@old.template.clinic, @clinic) and identical(@new.template.clinic, @clinic)
 
 spec fn was_tested(entrant: Entrant, clinic: Frozen<Clinic>, plan: Plan) -> Bool {
   any Sample.play(days, template) returned totals {
@@ -66,7 +65,7 @@ pub fn Trial.run(clinic: Frozen<Clinic>, plan: Plan) -> Trial {
 
   // A clinic's current template is the old one, slot for slot, and no gaps are tried on it.
   claim if succeeds and clinic.current_template is some(slots) {
-    result.baseline.template.slots == slots and result.old_origin is :current
+    result.old.template.slots == slots and result.old_origin is :current
   }
 
   claim before best_uniform(_) { clinic.current_template is none }
@@ -74,18 +73,18 @@ pub fn Trial.run(clinic: Frozen<Clinic>, plan: Plan) -> Trial {
   // Otherwise the old template has the best uniform gap. The new one is always the search's.
   claim if succeeds and clinic.current_template is none {
     any best_uniform(_) returned chosen {
-      chosen.template.slots == result.baseline.template.slots
+      chosen.template.slots == result.old.template.slots
         and result.old_origin == :uniform_gap(chosen.gap)
     }
   }
 
   claim if succeeds {
-    any search.improve(_, _, _) returned found { found.slots == result.shaped.template.slots }
+    any search.improve(_, _, _) returned found { found.slots == result.new.template.slots }
   }
 
   // Both templates face the same test days, which were invented as test days.
   claim if succeeds {
-    was_tested(result.baseline, clinic, plan) and was_tested(result.shaped, clinic, plan)
+    was_tested(result.old, clinic, plan) and was_tested(result.new, clinic, plan)
   }
 
   // Both are chosen on the search days, before any test day has been invented.
@@ -122,16 +121,16 @@ pub fn Trial.run(clinic: Frozen<Clinic>, plan: Plan) -> Trial {
   claim if fails FitError.gave_up(_) { clinic.current_template is none }
 
   search_days = Sample.invent(clinic, plan.search_numbers())
-  baseline = old_template.choose(search_days)
-  shaped = search.improve(search_days, baseline.template, plan.tries)
+  OldTemplate { template: old_one, origin: old_origin } = old_template.choose(search_days)
+  new_one = search.improve(search_days, old_one, plan.tries)
 
   test_days = Sample.invent(clinic, plan.test_numbers())
   Trial {
     clinic,
     test_days: plan.test_days,
-    old_origin: baseline.origin,
-    baseline: Entrant { template: baseline.template, totals: test_days.play(baseline.template) },
-    shaped: Entrant { template: shaped, totals: test_days.play(shaped) },
+    old_origin,
+    old: Entrant { template: old_one, totals: test_days.play(old_one) },
+    new: Entrant { template: new_one, totals: test_days.play(new_one) },
   }
 }
 
@@ -145,16 +144,16 @@ pub type Verdict = worth_changing | gained_too_little | no_better
 
 pub fn Trial.verdict(self) -> Verdict {
   claim (result is :no_better)
-    == (score(@shaped.totals, @clinic.weights) >= score(@baseline.totals, @clinic.weights))
+    == (score(@new.totals, @clinic.weights) >= score(@old.totals, @clinic.weights))
 
   // Whatever the weights are, no gain is reported for a day that's better in no way.
   claim if result is not :no_better {
-    @shaped.totals.waiting < @baseline.totals.waiting
-      or @shaped.totals.idle < @baseline.totals.idle
-      or @shaped.totals.overtime < @baseline.totals.overtime
+    @new.totals.waiting < @old.totals.waiting
+      or @new.totals.idle < @old.totals.idle
+      or @new.totals.overtime < @old.totals.overtime
   }
 
-  gain = @score_of(@baseline) - @score_of(@shaped)
+  gain = @score_of(@old) - @score_of(@new)
   if gain >= i128(@test_days) * least_gain_per_day {
     :worth_changing
   } else if gain > 0 {

@@ -24,22 +24,22 @@ test "a template that only suits its search day loses" {
   plan = plan_with(each(16, 41, 59), 1)
   trial = Trial.run(unsteady_clinic(), plan)
   search_day = Sample.invent(trial.clinic, plan.search_numbers())
-  expect score(search_day.play(trial.shaped.template), trial.clinic.weights)
-    < score(search_day.play(trial.baseline.template), trial.clinic.weights)
+  expect score(search_day.play(trial.new.template), trial.clinic.weights)
+    < score(search_day.play(trial.old.template), trial.clinic.weights)
   expect trial.verdict() == :no_better
 }
 
 test "the same template gets the same totals, and a tie keeps the old one" {
   trial = Trial.run(unsteady_clinic(), plan_with(1, 10, tries: 0))
-  expect trial.shaped.totals == trial.baseline.totals and trial.baseline.totals.waiting > 0
+  expect trial.new.totals == trial.old.totals and trial.old.totals.waiting > 0
   expect trial.verdict() == :no_better
 }
 
 test "the test days have no say in either template" {
   few = Trial.run(unsteady_clinic(), Plan { ..plan_with(1, 10), test_days: 1 })
   many = Trial.run(unsteady_clinic(), plan_with(1, 10))
-  expect few.baseline.template.slots == many.baseline.template.slots
-  expect few.shaped.template.slots == many.shaped.template.slots
+  expect few.old.template.slots == many.old.template.slots
+  expect few.new.template.slots == many.new.template.slots
 }
 
 test "a current template is played as it is, though a gap would suit it better" {
@@ -48,9 +48,9 @@ test "a current template is played as it is, though a gap would suit it better" 
   slots = slots_at([(0, 65), (0, 85)])
   clinic = Frozen.of(Clinic { ..small.value, current_template: slots })
   trial = Trial.run(clinic, Plan { seed: 1, search_days: 1, test_days: 1, tries: 100 })
-  expect trial.baseline.template.slots == slots and trial.old_origin is :current
-  expect trial.baseline.totals == Totals { waiting: 600, idle: 300, overtime: 300 }
-  expect trial.shaped.template.slots == slots_at([(0, 60), (0, 90)])
+  expect trial.old.template.slots == slots and trial.old_origin is :current
+  expect trial.old.totals == Totals { waiting: 600, idle: 300, overtime: 300 }
+  expect trial.new.template.slots == slots_at([(0, 60), (0, 90)])
 }
 
 test "the search can start from any template that a clinic could be using" (seed: u16) {
@@ -59,8 +59,8 @@ test "the search can start from any template that a clinic could be using" (seed
   templates = all_templates(tiny)
   current = rng.choice(templates) else return
   clinic = Frozen.of(Clinic { ..tiny.value, current_template: current.slots })
-  expect Trial.run(clinic, plan_with(seed, 1, tries: 0)).shaped.template.slots == current.slots
-  expect Trial.run(clinic, plan_with(seed, 1, tries: 50)).baseline.template.slots == current.slots
+  expect Trial.run(clinic, plan_with(seed, 1, tries: 0)).new.template.slots == current.slots
+  expect Trial.run(clinic, plan_with(seed, 1, tries: 50)).old.template.slots == current.slots
 }
 
 fn without_booking_rules(clinic: Clinic) -> Clinic {
@@ -100,10 +100,10 @@ test "a booking rule that rules nothing out never changes the new template" (see
   // A longer day gives the search room for long moves.
   plain.hours = Span { start: 0, end: 60 * rng.between(1, 6) }
   plan = Plan { seed, search_days: 3, test_days: 1, tries }
-  expected = Trial.run(Frozen.of(plain), plan).shaped.template.slots
+  expected = Trial.run(Frozen.of(plain), plan).new.template.slots
   for rule in EmptyRule.all {
     ruled = with_empty_rule(plain, rng.below(plain.visit_types.size), rule)
-    expect (rule, Trial.run(Frozen.of(ruled), plan).shaped.template.slots) == (rule, expected)
+    expect (rule, Trial.run(Frozen.of(ruled), plan).new.template.slots) == (rule, expected)
   }
 }
 
