@@ -5,9 +5,10 @@ import ./clinic {
   Clinic, Count, Length, Mean, Minute, Name, Percent, Span, Spread, VisitType, Weights, as_seen,
   clock,
 }
-import ./template { Slot, end_of, first_past_run_limit, fixed_slots, keeps_rules }
-
-pub data InvalidClinic { message: Text }
+import ./clinic_checks {
+  InvalidClinic, can_book, check_clinic, has_lengths_on_step, mistake_in, slot_problem,
+}
+import ./template { Slot, first_past_run_limit, fixed_slots, keeps_rules }
 
 data ClockTime { minute: Minute }
 
@@ -66,10 +67,6 @@ fn span_between(from: ClockTime, to: ClockTime, what: Str) -> Span {
   Span { start: from.minute, end: to.minute }
 }
 
-fn mistake_in(name: Str, problem: Str) -> InvalidClinic {
-  InvalidClinic { message: "\"{name}\": {problem}" }
-}
-
 fn visit_type_of(entry: VisitEntry) -> VisitType {
   claim if succeeds { describes_visit(entry, result) }
 
@@ -97,123 +94,6 @@ fn visit_type_of(entry: VisitEntry) -> VisitType {
   }
 
   visit
-}
-
-fn check_breaks(clinic: Clinic) {
-  claim if succeeds { clinic.has_breaks_within_hours() }
-
-  for pause in clinic.breaks {
-    if pause.start < clinic.hours.start or pause.end > clinic.hours.end {
-      fail InvalidClinic { message: "the break {pause} is outside the hours {clinic.hours}" }
-    }
-  }
-}
-
-spec fn has_lengths_on_step(clinic: Clinic) -> Bool {
-  every visit in clinic.visit_types { visit.slot_minutes % clinic.step == 0 }
-}
-
-// With every time and length on the step, a slot that follows another or a break is on it too.
-fn check_step(clinic: Clinic) {
-  claim if succeeds { has_lengths_on_step(clinic) }
-
-  problem = "doesn't fit step_minutes, which is {clinic.step}"
-  for span in [clinic.hours] + clinic.breaks {
-    if span.start % clinic.step != 0 or span.end % clinic.step != 0 {
-      fail InvalidClinic { message: "{span} {problem}" }
-    }
-  }
-
-  for visit in clinic.visit_types {
-    if visit.slot_minutes % clinic.step != 0 {
-      fail InvalidClinic { message: "a slot of {visit.slot_minutes} minutes {problem}" }
-    }
-  }
-}
-
-fn check_windows(clinic: Clinic) {
-  for visit in clinic.visit_types {
-    windows = visit.windows else continue
-    if windows.is_empty() { fail mistake_in(visit.name, "the list of windows is empty") }
-    for window in windows {
-      if misplacement(clinic, window.start, window.end) is some(problem) {
-        fail mistake_in(visit.name, "the window {window} {problem}")
-      }
-    }
-  }
-}
-
-fn check_fixed_starts(clinic: Clinic) {
-  for visit in clinic.visit_types {
-    if visit.fixed_starts.size > visit.count {
-      fail mistake_in(visit.name, "it has more fixed starts than its count of {visit.count}")
-    }
-  }
-
-  fixed = fixed_slots(clinic)
-  for at, slot in fixed {
-    problem = slot_problem(clinic, slot, fixed.get(at + 1)) else continue
-    name = clinic.visit_types[slot.kind].name
-    fail mistake_in(name, "the fixed slot at {clock(slot.start)} {problem}")
-  }
-}
-
-spec fn can_book(clinic: Clinic, slot: Slot, following: Slot?) -> Bool {
-  end = end_of(clinic, slot)
-  slot.start % clinic.step == 0
-    and clinic.hours.start <= slot.start
-    and end <= clinic.hours.end
-    and (every pause in clinic.breaks { end <= pause.start or pause.end <= slot.start })
-    and (if following is some(next) { end <= next.start } else { true })
-    and clinic.visit_types.get(slot.kind) is some(visit)
-    and every minute in slot.start..end { visit.allows_minute(minute) }
-}
-
-fn slot_problem(clinic: Clinic, slot: Slot, following: Slot?) -> Text? {
-  claim if has_lengths_on_step(clinic) { (result is none) == can_book(clinic, slot, following) }
-
-  end = slot.end(clinic)
-  if misplacement(clinic, slot.start, end) is some(problem) { return problem }
-  if not clinic.visit_types[slot.kind].allows_start(slot.start) { return "is outside its windows" }
-  for pause in clinic.breaks {
-    if pause.start < end and slot.start < pause.end { return "overlaps the break {pause}" }
-  }
-
-  if following is some(next) and next.start < end {
-    return "overlaps the one for \"{clinic.visit_types[next.kind].name}\" at {clock(next.start)}"
-  }
-
-  none
-}
-
-fn misplacement(clinic: Clinic, start: Int, end: Int) -> Text? {
-  if start < clinic.hours.start or end > clinic.hours.end {
-    "is outside the hours {clinic.hours}"
-  } else if start % clinic.step != 0 or end % clinic.step != 0 {
-    "doesn't fit step_minutes, which is {clinic.step}"
-  } else {
-    none
-  }
-}
-
-fn check_visits(clinic: Clinic) {
-  var names = Set<Text>()
-  for visit in clinic.visit_types {
-    name = as_seen(visit.name)
-    if not names.add(name) {
-      fail InvalidClinic { message: "two visit types are named \"{name}\"" }
-    }
-  }
-
-  booked = clinic.booked_minutes()
-  working = clinic.working_minutes()
-  if booked == 0 {
-    fail InvalidClinic { message: "there are no visits to book" }
-  }
-
-  if booked > working {
-    fail InvalidClinic { message: "the slots take {booked} minutes, but the day has {working}" }
-  }
 }
 
 fn template_mistake(problem: Str) -> InvalidClinic {
@@ -334,6 +214,8 @@ spec fn describes(file: ClinicFile, clinic: Clinic) -> Bool {
     }
 }
 
+// Only the first mistake is reported, so the order of the steps here decides which one a user hears
+// of: one in decoding, then one in the clinic, and then one in its current template.
 pub fn parse(source: [u8]) -> Clinic {
   // Templates are checked against the result, so it mustn't lose or change a break, count or rule.
   claim if succeeds {
@@ -354,11 +236,7 @@ pub fn parse(source: [u8]) -> Clinic {
     weights: file.weights,
   }
 
-  check_breaks(clinic)
-  check_step(clinic)
-  check_windows(clinic)
-  check_fixed_starts(clinic)
-  check_visits(clinic)
+  check_clinic(clinic)
   if file.current_template is some(entries) {
     slots = slots_of(entries, clinic.visit_types)
     check_current_template(clinic, slots)

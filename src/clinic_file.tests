@@ -7,7 +7,11 @@ const example: Str = embed "../examples/clinic.json"
 // Returns what's said of the example once a part of it is replaced.
 fn refusal(part: Str, replacement: Str) -> Text {
   expect example.contains(part)
-  _ = parse(example.replace(part, replacement)) catch e { return e.message }
+  refusal_of_file(example.replace(part, replacement))
+}
+
+pub fn refusal_of_file(source: Str) -> Text {
+  _ = parse(source) catch e { return e.message }
   "accepted"
 }
 
@@ -51,6 +55,27 @@ test "the visits have to fit in the day" {
   expect parse(`{"opens": "9:00", "closes": "10:00", "visit_types": []}`) fails InvalidClinic {
     message: "there are no visits to book",
   }
+}
+
+test "of several mistakes, the one that's checked first is reported" {
+  // Each is a part of the example, its replacement and some words of the refusal.
+  mistakes: List<(Str, Str, Str)> = [
+    (": 32", ": 0", "must be 1 to 1440"),
+    ("13:15", "01:15", "a break has to end after it starts"),
+    (": 16", `: 16, "most_in_a_row": 0`, "most_in_a_row has to be at least 1"),
+    ("10:30", "08:00", "is outside the hours"),
+    (`"slot_minutes": 10`, `"slot_minutes": 12`, "doesn't fit step_minutes"),
+    (`"count": 6`, `"count": 6, "windows": []`, "the list of windows is empty"),
+    (`"count": 4`, `"count": 0, "fixed_starts": ["11:00"]`, "more fixed starts than its count"),
+    ("Refill", "Follow-up", "two visit types are named"),
+    (`"count": 10`, `"count": 99`, "but the day has 390"),
+    (`"opens"`, `"current_template": [], "opens"`, "current_template: "),
+  ]
+
+  first = each(0..mistakes.size)
+  var source: Text = example
+  for (part, replacement, _) in mistakes[first..] { source = source.replace(part, replacement) }
+  expect refusal_of_file(source).contains(mistakes[first].2)
 }
 
 test "a mistake in a visit type is pointed out" {

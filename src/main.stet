@@ -7,6 +7,7 @@ import glue
 import io
 import system
 import ./clinic { Clinic }
+import ./clinic_checks { InvalidClinic }
 import ./clinic_file
 import ./fit_error { FitError }
 import ./old_module { OldModule }
@@ -81,7 +82,7 @@ fn main() -> u8 {
   output = run(options) catch failure {
     return match failure {
       io.Error(e) => report_error(2, "{e}")
-      clinic_file.InvalidClinic(e) => report_error(1, e.message)
+      InvalidClinic(e) => report_error(1, e.message)
       FitError(e) => report_error(1, e.message())
       glue.LibraryError(e) => report_error(3, "the Python module failed: {e.message}")
       old_template.BrokenTemplate(_) =>
