@@ -1,4 +1,5 @@
 import random
+import ./file_fixtures { empty_hour, with_current, with_current_json, with_visit_types }
 import ./fixtures { all_templates, draw_tiny_clinic, slots_at }
 import ./template { Template }
 
@@ -10,7 +11,7 @@ fn refusal(part: Str, replacement: Str) -> Text {
   refusal_of_file(example.replace(part, replacement))
 }
 
-pub fn refusal_of_file(source: Str) -> Text {
+fn refusal_of_file(source: Str) -> Text {
   _ = parse(source) catch e { return e.message }
   "accepted"
 }
@@ -129,11 +130,7 @@ fn short_names() -> List<(Text, Text)> {
 }
 
 fn is_accepted(names: [Text]) -> Bool {
-  lengths = `"count": 1, "slot_minutes": 5, "mean_minutes": 5, "spread_minutes": 0`
-  visits = names.map(name => "\{\"name\": {json.encode(name)}, {lengths}}")
-  hours = `"opens": "9:00", "closes": "10:00"`
-  _ = parse("\{{hours}, \"visit_types\": [{visits.join(",")}]}") catch _ { return false }
-  true
+  refusal_of_file(with_visit_types(empty_hour, names, count: 1, minutes: 5)) == "accepted"
 }
 
 test "names are accepted just when a reader can tell them apart, and from a break" {
@@ -215,40 +212,30 @@ test "fixed slots of two types that overlap are refused by both names" {
   }
 }
 
-// Each entry is a start and a type's name.
-fn morning_with(entries: [(Str, Str)]) -> Text {
-  listed =
-    entries.map(((start, name)) => json.object().put("start", start).put("type", name).finish())
-
-  morning_listing("[{listed.join(",")}]")
-}
-
-fn morning_listing(current_template: Str) -> Text {
+const morning: Str = `
+  {"opens": "09:00", "closes": "12:00", "breaks": [{"from": "10:00", "to": "10:15"}],
+   "current_template": null,
+   "visit_types": [
+    {"name": "New patient", "count": 2, "slot_minutes": 30, "mean_minutes": 30,
+     "spread_minutes": 0, "most_in_a_row": 1},
+    {"name": "Refill", "count": 2, "slot_minutes": 10, "mean_minutes": 8, "spread_minutes": 0,
+     "windows": [{"from": "09:30", "to": "11:30"}], "fixed_starts": ["09:50"]},
+    {"name": "Suivi référé", "count": 0, "slot_minutes": 5, "mean_minutes": 5,
+     "spread_minutes": 0}]}
   `
-    {"opens": "09:00", "closes": "12:00", "breaks": [{"from": "10:00", "to": "10:15"}],
-     "current_template": LIST,
-     "visit_types": [
-      {"name": "New patient", "count": 2, "slot_minutes": 30, "mean_minutes": 30,
-       "spread_minutes": 0, "most_in_a_row": 1},
-      {"name": "Refill", "count": 2, "slot_minutes": 10, "mean_minutes": 8, "spread_minutes": 0,
-       "windows": [{"from": "09:30", "to": "11:30"}], "fixed_starts": ["09:50"]},
-      {"name": "Suivi référé", "count": 0, "slot_minutes": 5, "mean_minutes": 5,
-       "spread_minutes": 0}]}
-    `.replace("LIST", current_template)
-}
 
-fn usual_entries() -> List<(Str, Str)> {
+fn usual_entries() -> List<(Text, Text)> {
   [("11:30", "New patient"), ("09:50", "Refill"), ("9:00", "New patient"), ("10:15", "Refill")]
 }
 
 test "a current template is read in order of time" {
-  expect parse(morning_with(usual_entries())).current_template
+  expect parse(with_current(morning, usual_entries())).current_template
     == slots_at([(0, 540), (1, 590), (1, 615), (0, 690)])
 }
 
 test "a null is no current template, and an empty list is a mistake" {
-  expect parse(each(example, morning_listing("null")[..])).current_template is none
-  expect parse(morning_listing("[]")) fails InvalidClinic {
+  expect parse(each(example, morning)).current_template is none
+  expect parse(with_current(morning, [])) fails InvalidClinic {
     message: `current_template: "New patient" has 0 slots, but its count is 2`,
   }
 }
@@ -268,7 +255,7 @@ test "an entry names a type just when a reader would see the same name" {
 
 test "an unknown type is refused by the name that was typed" {
   name = each("refill", "Re fill", " Intake ", "(break)", "")
-  expect parse(morning_with(usual_entries() + [("11:00", name)])) fails InvalidClinic {
+  expect parse(with_current(morning, usual_entries() + [("11:00", name)])) fails InvalidClinic {
     message: "current_template: no visit type is named \"{name}\"",
   }
 }
@@ -289,7 +276,7 @@ test "a slot that can't be booked is refused by its type and time" {
 
   var entries = usual_entries()
   entries[at].0 = start
-  expect parse(morning_with(entries)) fails InvalidClinic {
+  expect parse(with_current(morning, entries)) fails InvalidClinic {
     message: "current_template: the slot for {problem}",
   }
 }
@@ -302,7 +289,9 @@ test "a current template has to have each type's count" {
     (usual + [("11:00", "Suivi référé")], `"Suivi référé" has 1 slot, but its count is 0`),
   )
 
-  expect parse(morning_with(entries)) fails InvalidClinic { message: "current_template: {problem}" }
+  expect parse(with_current(morning, entries)) fails InvalidClinic {
+    message: "current_template: {problem}",
+  }
 }
 
 test "an entry needs a time and a type, and nothing else" {
@@ -315,14 +304,7 @@ test "an entry needs a time and a type, and nothing else" {
     (`{}`, `"current_template"`),
   )
 
-  message = {
-    _ = parse(morning_listing(list))
-    "accepted"
-  } catch e {
-    e.message
-  }
-
-  expect message.starts_with(problem)
+  expect refusal_of_file(with_current_json(morning, list)).starts_with(problem)
 }
 
 test "a current template is refused just when it breaks a rule" (seed: u16) {

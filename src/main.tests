@@ -1,6 +1,9 @@
 // These tests run the real main on a simulated machine.
 import json
 import server/scenarios { CommandResult, run_command }
+import ./file_fixtures {
+  empty_hour, with_current, with_current_json, with_visit_json, with_visit_types,
+}
 import ./old_module { Days, Spacing, Totals }
 
 const example: Str = embed "../examples/clinic.json"
@@ -524,18 +527,21 @@ test "a current template is scored at just its own times" with scenarios {
   })
 }
 
+const short_day: Str = `
+  {"opens": "09:00", "closes": "10:30",
+   "visit_types": [
+    {"name": "New patient", "count": 1, "slot_minutes": 30, "mean_minutes": 40,
+     "spread_minutes": 0},
+    {"name": "Follow-up", "count": 2, "slot_minutes": 15, "mean_minutes": 20,
+     "spread_minutes": 0}]}
+  `
+
 test "a current template that can't be beaten is kept" with scenarios {
-  clinic = `
-    {"opens": "09:00", "closes": "10:30",
-     "visit_types": [
-      {"name": "New patient", "count": 1, "slot_minutes": 30, "mean_minutes": 40,
-       "spread_minutes": 0},
-      {"name": "Follow-up", "count": 2, "slot_minutes": 15, "mean_minutes": 20,
-       "spread_minutes": 0}],
-     "current_template": [
-      {"start": "09:00", "type": "Follow-up"}, {"start": "09:20", "type": "New patient"},
-      {"start": "10:00", "type": "Follow-up"}]}
-    `
+  clinic = with_current(short_day, [
+    ("09:00", "Follow-up"),
+    ("09:20", "New patient"),
+    ("10:00", "Follow-up"),
+  ])
 
   with_clinic(clinic, () => {
     expect run_command("clinic.json --search-days 1 --test-days 1 --tries 500") == CommandResult {
@@ -599,25 +605,14 @@ test "the search improves a current template within the booking rules" with scen
   })
 }
 
-fn short_day_with(current_template: Str) -> Text {
-  `
-    {"opens": "09:00", "closes": "10:30",
-     "visit_types": [
-      {"name": "New patient", "count": 1, "slot_minutes": 30, "mean_minutes": 40,
-       "spread_minutes": 0},
-      {"name": "Follow-up", "count": 2, "slot_minutes": 15, "mean_minutes": 20,
-       "spread_minutes": 0}],
-     "current_template": LIST}
-    `.replace("LIST", current_template)
-}
-
 test "the timetable has the visit types' own names, and not the entries' spelling" with scenarios {
-  entries = `
-    [{"start": "09:00", "type": " New  patient"}, {"start": "09:30", "type": "Follow-up"},
-     {"start": "09:45", "type": "Follow-up "}]
-    `
+  clinic = with_current(short_day, [
+    ("09:00", " New  patient"),
+    ("09:30", "Follow-up"),
+    ("09:45", "Follow-up "),
+  ])
 
-  with_clinic(short_day_with(entries), () => {
+  with_clinic(clinic, () => {
     expect run_command("clinic.json --search-days 1 --test-days 1 --tries 0") == CommandResult {
       stdout: """
         Keep the old template. The new one scored no better on 1 test day that the search never saw.
@@ -640,7 +635,7 @@ test "the timetable has the visit types' own names, and not the entries' spellin
 }
 
 test "with a null for the current template, the old one is made up" with scenarios {
-  with_clinic(short_day_with("null"), () => {
+  with_clinic(with_current_json(short_day, "null"), () => {
     expect run_command("clinic.json --search-days 1 --test-days 1 --tries 0") == CommandResult {
       stdout: """
         Keep the old template. The new one scored no better on 1 test day that the search never saw.
@@ -663,16 +658,18 @@ test "with a null for the current template, the old one is made up" with scenari
 }
 
 test "a mistake in the current template exits with 1" with scenarios {
-  (last, problem) = each(
-    (`{"start": "09:45", "type": "follow-up"}`, `no visit type is named "follow-up"`),
+  (start, name, problem) = each(
+    ("09:45", "follow-up", `no visit type is named "follow-up"`),
     (
-      `{"start": "09:52", "type": "Follow-up"}`,
+      "09:52",
+      "Follow-up",
       `the slot for "Follow-up" at 09:52 doesn't fit step_minutes, which is 5`,
     ),
   )
 
-  others = `{"start": "09:00", "type": "New patient"}, {"start": "09:30", "type": "Follow-up"}`
-  with_clinic(short_day_with("[{others}, {last}]"), () => {
+  clinic =
+    with_current(short_day, [("09:00", "New patient"), ("09:30", "Follow-up"), (start, name)])
+  with_clinic(clinic, () => {
     expect run_command("clinic.json --search-days 1 --test-days 1 --tries 0")
       == CommandResult { exit_code: 1, stderr: "spacing: current_template: {problem}\n" }
   })
@@ -867,44 +864,40 @@ test "pasted names match, and print without their marks" with scenarios {
 }
 
 test "a pasted name that reads as another, as a break or as nothing exits with 1" with scenarios {
-  (names, problem): (List<Str>, Str) = each(
-    (["Refill", `Refill\u202c`], `two visit types are named "Refill"`),
-    ([`(break)\u2800`], `"visit_types[0].name": can't be (break)`),
-    ([`\u2800`], `"visit_types[0].name": can't be blank`),
+  (names, problem): (List<Text>, Str) = each(
+    (["Refill", "Refill\u{202c}"], `two visit types are named "Refill"`),
+    (["(break)\u{2800}"], `"visit_types[0].name": can't be (break)`),
+    (["\u{2800}"], `"visit_types[0].name": can't be blank`),
   )
 
-  visit =
-    `{"name": "NAME", "count": 1, "slot_minutes": 10, "mean_minutes": 10, "spread_minutes": 0}`
-  visits = names.map(name => visit.replace("NAME", name)).join(",")
-  clinic = `{"opens": "09:00", "closes": "10:00", "visit_types": [LIST]}`.replace("LIST", visits)
-  with_clinic(clinic, () => {
+  with_clinic(with_visit_types(empty_hour, names, count: 1, minutes: 10), () => {
     expect run_command("clinic.json --search-days 1 --test-days 1 --tries 0")
       == CommandResult { exit_code: 1, stderr: "spacing: {problem}\n" }
   })
 }
 
 // Only the refill fits between the two fixed slots, and the other 14 types have too many orders.
-fn hard_day_with(current_template: Str) -> Text {
-  other = `{"name": "T#", "count": 2, "slot_minutes": 15, "mean_minutes": 15, "spread_minutes": 0}`
-  others = List.filled_by(14, at => other.replace("#", "{at + 1}")).join(",")
-  `
-    {"opens": "08:00", "closes": "18:00",
+fn hard_day() -> Text {
+  day = `
+    {"opens": "08:00", "closes": "18:00", "current_template": null,
      "breaks": [{"from": "09:10", "to": "09:20"}, {"from": "12:00", "to": "12:30"}],
      "visit_types": [
-      {"name": "Refill", "count": 1, "slot_minutes": 10, "mean_minutes": 10, "spread_minutes": 0},
-      OTHERS,
-      {"name": "Therapy", "count": 2, "slot_minutes": 30, "mean_minutes": 30, "spread_minutes": 0,
-       "fixed_starts": ["16:50", "17:30"], "most_in_a_row": 1}],
-     "current_template": LIST}
+      {"name": "Refill", "count": 1, "slot_minutes": 10, "mean_minutes": 10, "spread_minutes": 0}]}
     `
-    .replace("OTHERS", others)
-    .replace("LIST", current_template)
+
+  therapy = `
+    {"name": "Therapy", "count": 2, "slot_minutes": 30, "mean_minutes": 30, "spread_minutes": 0,
+     "fixed_starts": ["16:50", "17:30"], "most_in_a_row": 1}
+    `
+
+  others = List.filled_by(14, at => "T{at + 1}")
+  with_visit_json(with_visit_types(day, others, count: 2, minutes: 15), therapy)
 }
 
 test "giving up asks for a current template, and one that fits is accepted" with scenarios {
   set_time_limit(120s)
   command = "clinic.json --search-days 1 --test-days 1 --tries 0"
-  with_clinic(hard_day_with("null"), () => {
+  with_clinic(hard_day(), () => {
     problem = "gave up fitting the slots to the booking rules"
     expect run_command(command) == CommandResult {
       exit_code: 1,
@@ -921,9 +914,7 @@ test "giving up asks for a current template, and one that fits is accepted" with
       slots.push((clinic.clock(start), "T{at / 2 + 1}"))
     }
 
-    entries =
-      slots.map(((start, name)) => json.object().put("start", start).put("type", name).finish())
-    scenarios.write_file("clinic.json", hard_day_with("[{entries.join(",")}]"))
+    scenarios.write_file("clinic.json", with_current(hard_day(), slots))
     expect run_command(command).exit_code == 0
   })
 }
