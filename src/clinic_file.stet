@@ -1,14 +1,14 @@
-// Reads the JSON file that describes a clinic, and refuses one that makes no sense.
+// Decodes the JSON file that describes a clinic. clinic_checks.stet and current_template.stet then
+// check that what it says makes sense.
 
 import json { Json }
 import ./clinic {
   Clinic, Count, Length, Mean, Minute, Name, Percent, Span, Spread, VisitType, Weights, as_seen,
   clock,
 }
-import ./clinic_checks {
-  InvalidClinic, can_book, check_clinic, has_lengths_on_step, mistake_in, slot_problem,
-}
-import ./template { Slot, first_past_run_limit, fixed_slots, keeps_rules }
+import ./clinic_checks { InvalidClinic, check_clinic, mistake_in }
+import ./current_template { check_current_template, template_mistake }
+import ./template { Slot, keeps_rules }
 
 data ClockTime { minute: Minute }
 
@@ -96,10 +96,6 @@ fn visit_type_of(entry: VisitEntry) -> VisitType {
   visit
 }
 
-fn template_mistake(problem: Str) -> InvalidClinic {
-  InvalidClinic { message: "current_template: {problem}" }
-}
-
 // Returns a slot for each entry, in order of time.
 fn slots_of(entries: [SlotEntry], visit_types: [VisitType]) -> List<Slot> {
   claim if succeeds { are_entries(result, entries, visit_types) }
@@ -120,43 +116,6 @@ fn slots_of(entries: [SlotEntry], visit_types: [VisitType]) -> List<Slot> {
   })
 
   slots.sorted_by(slot => slot.start)
-}
-
-fn slot_mistake(clinic: Clinic, slot: Slot, problem: Str) -> InvalidClinic {
-  name = clinic.visit_types[slot.kind].name
-  template_mistake("the slot for \"{name}\" at {clock(slot.start)} {problem}")
-}
-
-// A template that breaks a rule can't be scored, and one that was mended wouldn't be the clinic's.
-fn check_current_template(clinic: Clinic, slots: [Slot]) {
-  proved require has_lengths_on_step(clinic)
-  proved require every slot in slots { slot.kind < clinic.visit_types.size }
-  claim succeeds == keeps_rules(clinic, slots)
-
-  for at, slot in slots {
-    invariant every done in 0..at { can_book(clinic, slots[done], slots.get(done + 1)) }
-
-    problem = slot_problem(clinic, slot, slots.get(at + 1)) else continue
-    fail slot_mistake(clinic, slot, problem)
-  }
-
-  for kind, visit in clinic.visit_types {
-    listed = slots.count(slot => slot.kind == kind)
-    if listed != visit.count {
-      how_many = listed.with_noun("slot", "slots")
-      fail template_mistake("\"{visit.name}\" has {how_many}, but its count is {visit.count}")
-    }
-  }
-
-  for slot in fixed_slots(clinic) {
-    if not slots.has(slot) {
-      fail slot_mistake(clinic, slot, "is fixed, but isn't listed")
-    }
-  }
-
-  if first_past_run_limit(clinic, slots) is some(slot) {
-    fail slot_mistake(clinic, slot, "makes a longer run than its most_in_a_row allows")
-  }
 }
 
 spec fn is_between(span: Span, from: ClockTime, to: ClockTime) -> Bool {

@@ -1,20 +1,8 @@
-import random
-import ./file_fixtures { empty_hour, with_current, with_current_json, with_visit_types }
-import ./fixtures { all_templates, draw_tiny_clinic, slots_at }
-import ./template { Template }
-
-const example: Str = embed "../examples/clinic.json"
-
-// Returns what's said of the example once a part of it is replaced.
-fn refusal(part: Str, replacement: Str) -> Text {
-  expect example.contains(part)
-  refusal_of_file(example.replace(part, replacement))
+import ./file_fixtures {
+  empty_hour, example, morning, refusal, refusal_of_file, usual_entries, window, with_current,
+  with_current_json, with_visit_types,
 }
-
-fn refusal_of_file(source: Str) -> Text {
-  _ = parse(source) catch e { return e.message }
-  "accepted"
-}
+import ./fixtures { slots_at }
 
 test "the example is read, with its defaults" {
   clinic = parse(example)
@@ -32,30 +20,6 @@ test "every time of day reads back" (minute: Minute) {
 test "a time needs hours and minutes" {
   expect ClockTime.read("8:30") == ClockTime { minute: 510 }
   expect ClockTime.read(each("", "8", ":30", "8:3", "8:60", "24:01", "-1:00", "8:30:00")) is none
-}
-
-test "hours and breaks have to make sense" {
-  expect refusal("16:00", "08:30") == "the day has to end after it starts, but is 08:30-08:30"
-  expect refusal("13:15", "01:15") == "a break has to end after it starts, but is 12:30-01:15"
-  expect refusal("10:30", "08:00") == "the break 08:00-10:45 is outside the hours 08:30-16:00"
-  expect refusal("13:15", "16:05") == "the break 12:30-16:05 is outside the hours 08:30-16:00"
-  expect refusal("16:00", "5pm") == `"closes": must be a time from 00:00 to 24:00`
-}
-
-test "times and lengths have to be on the step" {
-  expect refusal("08:30", "08:32") == "08:32-16:00 doesn't fit step_minutes, which is 5"
-  expect refusal("10:45", "10:44") == "10:30-10:44 doesn't fit step_minutes, which is 5"
-  expect refusal(`"slot_minutes": 10`, `"slot_minutes": 12`)
-    == "a slot of 12 minutes doesn't fit step_minutes, which is 5"
-  expect refusal(`"08:30"`, `"08:32", "step_minutes": 1`) == "accepted"
-}
-
-test "the visits have to fit in the day" {
-  expect refusal(`"count": 4`, `"count": 6`) == "accepted"
-  expect refusal(`"count": 4`, `"count": 7`) == "the slots take 420 minutes, but the day has 390"
-  expect parse(`{"opens": "9:00", "closes": "10:00", "visit_types": []}`) fails InvalidClinic {
-    message: "there are no visits to book",
-  }
 }
 
 test "of several mistakes, the one that's checked first is reported" {
@@ -142,11 +106,6 @@ test "names are accepted just when a reader can tell them apart, and from a brea
   }
 }
 
-// Returns what's said of the example once its four 30-minute new patients have these fields.
-fn refusal_of(fields: Str) -> Text { refusal(`"count": 4`, `"count": 4, ` + fields) }
-
-fn window(from: Str, to: Str) -> Text { "\"windows\": [\{\"from\": \"{from}\", \"to\": \"{to}\"}]" }
-
 test "booking rules are read" {
   rules = window("9:00", "12:00") + `, "fixed_starts": ["11:00", "09:35"], "most_in_a_row": 2`
   visit = parse(example.replace(`"count": 4`, `"count": 4, ` + rules)).visit_types[0]
@@ -157,75 +116,6 @@ test "booking rules are read" {
 test "an empty list of fixed starts is no rule, and nor is a null" {
   rules = `"count": 4, "fixed_starts": [], "windows": null, "most_in_a_row": null`
   expect not parse(example.replace(`"count": 4`, rules)).has_booking_rules()
-}
-
-test "a window may span breaks, and fixed slots may touch them, each other and the day's ends" {
-  fixed = `"fixed_starts": ["15:30", "08:30", "10:00", "09:30"], "most_in_a_row": 1`
-  expect refusal_of("{window("08:30", "16:00")}, {fixed}") == "accepted"
-  expect refusal_of(`"fixed_starts": ["10:45"]`) == "accepted"
-}
-
-test "a mistake in a booking rule is refused by its type's name" {
-  (fields, problem): (Text, Text) = each(
-    (`"windows": []`, "the list of windows is empty"),
-    (window("08:25", "10:00"), "the window 08:25-10:00 is outside the hours 08:30-16:00"),
-    (window("09:00", "16:05"), "the window 09:00-16:05 is outside the hours 08:30-16:00"),
-    (window("09:01", "10:00"), "the window 09:01-10:00 doesn't fit step_minutes, which is 5"),
-    (window("09:00", "10:01"), "the window 09:00-10:01 doesn't fit step_minutes, which is 5"),
-    (window("09:00", "09:00"), "a window has to end after it starts, but is 09:00-09:00"),
-    (window("10:00", "09:00"), "a window has to end after it starts, but is 10:00-09:00"),
-    (`"most_in_a_row": 0`, "most_in_a_row has to be at least 1, but is 0"),
-    (`"most_in_a_row": -3`, "most_in_a_row has to be at least 1, but is -3"),
-    (
-      `"fixed_starts": ["8:30", "9:00", "9:30", "10:00", "11:00"]`,
-      "it has more fixed starts than its count of 4",
-    ),
-  )
-
-  expect refusal_of(fields) == `"New patient": ` + problem
-}
-
-test "a fixed slot that can't be booked is refused by its type's name" {
-  (starts, problem) = each(
-    (`["09:02"]`, "09:02 doesn't fit step_minutes, which is 5"),
-    (`["08:25"]`, "08:25 is outside the hours 08:30-16:00"),
-    (`["15:35"]`, "15:35 is outside the hours 08:30-16:00"),
-    (`["24:00"]`, "24:00 is outside the hours 08:30-16:00"),
-    (`["14:35"]`, "14:35 is outside its windows"),
-    (`["10:05"]`, "10:05 overlaps the break 10:30-10:45"),
-    (`["10:25"]`, "10:25 overlaps the break 10:30-10:45"),
-    (`["13:10"]`, "13:10 overlaps the break 12:30-13:15"),
-    (`["09:00", "09:00"]`, `09:00 overlaps the one for "New patient" at 09:00`),
-    (`["09:25", "14:00", "09:00"]`, `09:00 overlaps the one for "New patient" at 09:25`),
-  )
-
-  expect refusal_of("{window("08:30", "15:00")}, \"fixed_starts\": {starts}")
-    == `"New patient": the fixed slot at ` + problem
-}
-
-test "fixed slots of two types that overlap are refused by both names" {
-  clinic = example
-    .replace(`"count": 4`, `"count": 4, "fixed_starts": ["09:05"]`)
-    .replace(`"count": 6`, `"count": 6, "fixed_starts": ["09:00"]`)
-  expect parse(clinic) fails InvalidClinic {
-    message: `"Refill": the fixed slot at 09:00 overlaps the one for "New patient" at 09:05`,
-  }
-}
-
-const morning: Str = `
-  {"opens": "09:00", "closes": "12:00", "breaks": [{"from": "10:00", "to": "10:15"}],
-   "current_template": null,
-   "visit_types": [
-    {"name": "New patient", "count": 2, "slot_minutes": 30, "mean_minutes": 30,
-     "spread_minutes": 0, "most_in_a_row": 1},
-    {"name": "Refill", "count": 2, "slot_minutes": 10, "mean_minutes": 8, "spread_minutes": 0,
-     "windows": [{"from": "09:30", "to": "11:30"}], "fixed_starts": ["09:50"]},
-    {"name": "Suivi référé", "count": 0, "slot_minutes": 5, "mean_minutes": 5,
-     "spread_minutes": 0}]}
-  `
-
-fn usual_entries() -> List<(Text, Text)> {
-  [("11:30", "New patient"), ("09:50", "Refill"), ("9:00", "New patient"), ("10:15", "Refill")]
 }
 
 test "a current template is read in order of time" {
@@ -260,40 +150,6 @@ test "an unknown type is refused by the name that was typed" {
   }
 }
 
-test "a slot that can't be booked is refused by its type and time" {
-  (at, start, problem) = each(
-    (3, "10:17", `"Refill" at 10:17 doesn't fit step_minutes, which is 5`),
-    (2, "08:55", `"New patient" at 08:55 is outside the hours 09:00-12:00`),
-    (0, "11:35", `"New patient" at 11:35 is outside the hours 09:00-12:00`),
-    (0, "24:00", `"New patient" at 24:00 is outside the hours 09:00-12:00`),
-    (3, "10:10", `"Refill" at 10:10 overlaps the break 10:00-10:15`),
-    (2, "09:25", `"New patient" at 09:25 overlaps the one for "Refill" at 09:50`),
-    (3, "09:50", `"Refill" at 09:50 overlaps the one for "Refill" at 09:50`),
-    (3, "11:25", `"Refill" at 11:25 is outside its windows`),
-    (1, "09:45", `"Refill" at 09:50 is fixed, but isn't listed`),
-    (2, "10:30", `"New patient" at 11:30 makes a longer run than its most_in_a_row allows`),
-  )
-
-  var entries = usual_entries()
-  entries[at].0 = start
-  expect parse(with_current(morning, entries)) fails InvalidClinic {
-    message: "current_template: the slot for {problem}",
-  }
-}
-
-test "a current template has to have each type's count" {
-  usual = usual_entries()
-  (entries, problem) = each(
-    (copy usual[1..], `"New patient" has 1 slot, but its count is 2`),
-    (usual + [("11:00", "Refill")], `"Refill" has 3 slots, but its count is 2`),
-    (usual + [("11:00", "Suivi référé")], `"Suivi référé" has 1 slot, but its count is 0`),
-  )
-
-  expect parse(with_current(morning, entries)) fails InvalidClinic {
-    message: "current_template: {problem}",
-  }
-}
-
 test "an entry needs a time and a type, and nothing else" {
   (list, problem) = each(
     (`[{"start": "9:60", "type": "Refill"}]`, `"current_template[0].start": must be a time`),
@@ -305,29 +161,4 @@ test "an entry needs a time and a type, and nothing else" {
   )
 
   expect refusal_of_file(with_current_json(morning, list)).starts_with(problem)
-}
-
-test "a current template is refused just when it breaks a rule" (seed: u16) {
-  var rng = random.new(seed)
-  clinic = draw_tiny_clinic(edit rng)
-  templates = all_templates(clinic)
-  template = rng.choice(templates) else return
-  check_current_template(clinic, template.slots)
-  for at in 0..template.slots.size {
-    for kind in 0..clinic.visit_types.size {
-      for start in 0..=60 {
-        var slots = copy template.slots
-        slots[at] = Slot { kind, start }
-        slots.sort_by(slot => slot.start)
-        is_accepted = {
-          check_current_template(clinic, slots)
-          true
-        } catch _ {
-          false
-        }
-
-        expect is_accepted == (Template.of(clinic, slots) is not none)
-      }
-    }
-  }
 }

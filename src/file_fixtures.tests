@@ -1,5 +1,6 @@
-// Adds to the text of a clinic's file, for the tests that read one.
+// Clinics' files, ways to add to them and what's said of them, for the tests of other modules.
 import json
+import ./clinic_file { parse }
 
 fn tree_of(source: Str) -> json.Tree {
   json.Tree.read_json(source) else panic("the test's text isn't JSON")
@@ -38,3 +39,37 @@ pub fn with_visit_json(clinic: Str, visit: Str) -> Text {
 }
 
 pub const empty_hour: Str = `{"opens": "09:00", "closes": "10:00", "visit_types": []}`
+
+pub const example: Str = embed "../examples/clinic.json"
+
+pub const morning: Str = `
+  {"opens": "09:00", "closes": "12:00", "breaks": [{"from": "10:00", "to": "10:15"}],
+   "current_template": null,
+   "visit_types": [
+    {"name": "New patient", "count": 2, "slot_minutes": 30, "mean_minutes": 30,
+     "spread_minutes": 0, "most_in_a_row": 1},
+    {"name": "Refill", "count": 2, "slot_minutes": 10, "mean_minutes": 8, "spread_minutes": 0,
+     "windows": [{"from": "09:30", "to": "11:30"}], "fixed_starts": ["09:50"]},
+    {"name": "Suivi référé", "count": 0, "slot_minutes": 5, "mean_minutes": 5,
+     "spread_minutes": 0}]}
+  `
+
+// A current template that keeps the morning's rules.
+pub fn usual_entries() -> List<(Text, Text)> {
+  [("11:30", "New patient"), ("09:50", "Refill"), ("9:00", "New patient"), ("10:15", "Refill")]
+}
+
+pub fn window(from: Str, to: Str) -> Text {
+  "\"windows\": [\{\"from\": \"{from}\", \"to\": \"{to}\"}]"
+}
+
+pub fn refusal_of_file(source: Str) -> Text {
+  _ = parse(source) catch e { return e.message }
+  "accepted"
+}
+
+// Returns what's said of the example once a part of it is replaced.
+pub fn refusal(part: Str, replacement: Str) -> Text {
+  expect example.contains(part)
+  refusal_of_file(example.replace(part, replacement))
+}

@@ -2,11 +2,9 @@
 import json
 import server/scenarios { CommandResult, run_command }
 import ./file_fixtures {
-  empty_hour, with_current, with_current_json, with_visit_json, with_visit_types,
+  empty_hour, example, with_current, with_current_json, with_visit_json, with_visit_types,
 }
 import ./old_module { Days, Spacing, Totals }
-
-const example: Str = embed "../examples/clinic.json"
 
 // Runs a test's commands on a machine that has this text in clinic.json.
 fn with_clinic(clinic: Str, scene: fn()) {
