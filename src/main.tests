@@ -11,6 +11,17 @@ fn with_clinic(clinic: Str, scene: fn()) {
   scenarios.run(main, autostart: false, files: [("clinic.json", clinic)], scene)
 }
 
+fn run_on(clinic: Str, options: Str = "") -> CommandResult {
+  var outcome: CommandResult? = none
+  with_clinic(clinic, () => { outcome = run_command("clinic.json {options}") })
+  outcome else panic("the command was run")
+}
+
+// Searches on one day and tests on one, which is enough when no visit's length varies.
+fn run_on_one_day(clinic: Str, tries: Int) -> CommandResult {
+  run_on(clinic, "--search-days 1 --test-days 1 --tries {tries}")
+}
+
 // Each of these visits takes exactly 30 minutes.
 const overrunning: Str = `
   {"opens": "9:00", "closes": "11:00", "visit_types": [
@@ -18,26 +29,24 @@ const overrunning: Str = `
   `
 
 test "the old template is kept if the new one only ties" with scenarios {
-  with_clinic(overrunning, () => {
-    expect run_command("clinic.json --search-days 3 --test-days 1 --tries 300") == CommandResult {
-      stdout: """
-        Keep the old template. The new one scored no better on 1 test day that the search never saw.
+  expect run_on(overrunning, "--search-days 3 --test-days 1 --tries 300") == CommandResult {
+    stdout: """
+      Keep the old template. The new one scored no better on 1 test day that the search never saw.
 
-        09:00-09:20  Review
-        09:30-09:50  Review
-        10:00-10:20  Review
+      09:00-09:20  Review
+      09:30-09:50  Review
+      10:00-10:20  Review
 
-        Minutes per day  Old (10-minute gaps)  New
-        Waiting                           0.0  0.0
-        Idle                              0.0  0.0
-        Overtime                          0.0  0.0
-        Score                             0.0  0.0
+      Minutes per day  Old (10-minute gaps)  New
+      Waiting                           0.0  0.0
+      Idle                              0.0  0.0
+      Overtime                          0.0  0.0
+      Score                             0.0  0.0
 
-        Score = 1 x waiting + 1 x idle + 2 x overtime. Lower is better.
+      Score = 1 x waiting + 1 x idle + 2 x overtime. Lower is better.
 
-        """,
-    }
-  })
+      """,
+  }
 }
 
 // With no gaps, the old template keeps the second caller and the third for 15 minutes each. Gaps
@@ -50,26 +59,24 @@ const long_visit_first: Str = `
   `
 
 test "the new template is recommended if it scores better" with scenarios {
-  with_clinic(long_visit_first, () => {
-    expect run_command("clinic.json --search-days 3 --test-days 7 --tries 300") == CommandResult {
-      stdout: """
-        Use the new template. It scored better on 7 test days that the search never saw.
+  expect run_on(long_visit_first, "--search-days 3 --test-days 7 --tries 300") == CommandResult {
+    stdout: """
+      Use the new template. It scored better on 7 test days that the search never saw.
 
-        09:00-09:20  Short
-        09:20-09:40  Short
-        09:40-10:00  Long
+      09:00-09:20  Short
+      09:20-09:40  Short
+      09:40-10:00  Long
 
-        Minutes per day  Old (no gaps)   New
-        Waiting                   30.0   0.0
-        Idle                       0.0   0.0
-        Overtime                  10.0  10.0
-        Score                    140.0  50.0
+      Minutes per day  Old (no gaps)   New
+      Waiting                   30.0   0.0
+      Idle                       0.0   0.0
+      Overtime                  10.0  10.0
+      Score                    140.0  50.0
 
-        Score = 3 x waiting + 4 x idle + 5 x overtime. Lower is better.
+      Score = 3 x waiting + 4 x idle + 5 x overtime. Lower is better.
 
-        """,
-    }
-  })
+      """,
+  }
 }
 
 test "the test days decide, and their totals are shown as minutes per day" with scenarios {
@@ -78,12 +85,10 @@ test "the test days decide, and their totals are shown as minutes per day" with 
     Days.play.answer_next(Totals { waiting, idle: waiting * 2, overtime: waiting * 3 })
   }
 
-  with_clinic(overrunning, () => {
-    output = run_command("clinic.json --test-days 2 --tries 0").stdout
-    expect output.starts_with("Keep the old template.")
-    expect output.lines()[7..11].map(line => line.words().list().join(" "))
-      == ["Waiting 5.0 5.5", "Idle 10.0 11.0", "Overtime 15.0 16.5", "Score 45.0 49.5"]
-  })
+  output = run_on(overrunning, "--test-days 2 --tries 0").stdout
+  expect output.starts_with("Keep the old template.")
+  expect output.lines()[7..11].map(line => line.words().list().join(" "))
+    == ["Waiting 5.0 5.5", "Idle 10.0 11.0", "Overtime 15.0 16.5", "Score 45.0 49.5"]
 }
 
 test "a seed repeats its answer, and another seed has other days" with scenarios {
@@ -98,9 +103,7 @@ test "a seed repeats its answer, and another seed has other days" with scenarios
 test "the options and their defaults choose the days that are invented" with scenarios {
   (options, seed, search_days, test_days) =
     each(("", 1, 400, 5000), ("--seed 9 --search-days 1234 --test-days 6789", 9, 1234, 6789))
-  with_clinic(overrunning, () => {
-    expect run_command("clinic.json --tries 0 {options}").exit_code == 0
-  })
+  expect run_on(overrunning, "--tries 0 {options}").exit_code == 0
 
   expect Days.invent.calls.map(call => (call.args.seed, call.args.first, call.args.count))
     == [(seed, -search_days, search_days), (seed, 0, test_days)]
@@ -108,47 +111,37 @@ test "the options and their defaults choose the days that are invented" with sce
 
 test "slots that can't fit between the breaks exit with 1" with scenarios {
   breaks = `"breaks": [{"from": "9:35", "to": "10:25"}], "visit_types"`
-  with_clinic(overrunning.replace(`"visit_types"`, breaks), () => {
-    expect run_command("clinic.json") == CommandResult {
-      exit_code: 1,
-      stderr: "spacing: no order of the slots fits between the breaks\n",
-    }
-  })
+  expect run_on(overrunning.replace(`"visit_types"`, breaks)) == CommandResult {
+    exit_code: 1,
+    stderr: "spacing: no order of the slots fits between the breaks\n",
+  }
 }
 
 test "a failure in Python exits with 3" with scenarios {
   Days.best_uniform_gap.answer_next(glue.LibraryError { message: "oops" })
-  with_clinic(overrunning, () => {
-    expect run_command("clinic.json")
-      == CommandResult { exit_code: 3, stderr: "spacing: the Python module failed: oops\n" }
-  })
+  expect run_on(overrunning)
+    == CommandResult { exit_code: 3, stderr: "spacing: the Python module failed: oops\n" }
 }
 
 test "a template from Python that breaks a rule exits with 3, and isn't printed" with scenarios {
   Days.best_uniform_gap.answer_next(Spacing { gap: 0, slots: [] })
-  with_clinic(overrunning, () => {
-    expect run_command("clinic.json") == CommandResult {
-      exit_code: 3,
-      stderr: "spacing: the Python module's template breaks a rule\n",
-    }
-  })
+  expect run_on(overrunning) == CommandResult {
+    exit_code: 3,
+    stderr: "spacing: the Python module's template breaks a rule\n",
+  }
 }
 
 test "a report that can't be written exits with 2" with scenarios {
   Stdout.write_unbuffered.answer_next(:failed(:full))
-  with_clinic(overrunning, () => {
-    run = run_command("clinic.json --test-days 1 --tries 0")
-    expect run.exit_code == 2 and run.stderr.starts_with("spacing: the output is incomplete: ")
-  })
+  run = run_on(overrunning, "--test-days 1 --tries 0")
+  expect run.exit_code == 2 and run.stderr.starts_with("spacing: the output is incomplete: ")
 }
 
 test "a mistake in the clinic's file exits with 1" with scenarios {
-  with_clinic(example.replace("16:00", "14:00"), () => {
-    expect run_command("clinic.json") == CommandResult {
-      exit_code: 1,
-      stderr: "spacing: the slots take 330 minutes, but the day has 270\n",
-    }
-  })
+  expect run_on(example.replace("16:00", "14:00")) == CommandResult {
+    exit_code: 1,
+    stderr: "spacing: the slots take 330 minutes, but the day has 270\n",
+  }
 }
 
 test "a missing file or a wrong option exits with 2" with scenarios {
@@ -216,25 +209,23 @@ test "any day that can be booked is printed with the right visits, and clear of 
   }
 
   for (count, length) in visit_types { lengths.grow_by(count, length + 1) }
-  with_clinic(clinic_with(pauses, visit_types), () => {
-    run = run_command("clinic.json --search-days 10 --test-days 10 --tries 60")
-    if lengths.is_empty() or not can_book(is_free, 0, lengths) {
-      expect run.exit_code == 1 and run.stdout == ""
-      return
-    }
+  run = run_on(clinic_with(pauses, visit_types), "--search-days 10 --test-days 10 --tries 60")
+  if lengths.is_empty() or not can_book(is_free, 0, lengths) {
+    expect run.exit_code == 1 and run.stdout == ""
+    return
+  }
 
-    expect run.exit_code == 0
-    var booked = Set<Int>()
-    for kind, (count, length) in visit_types {
-      lines = run.stdout.lines().filter(line => line.ends_with("  kind{kind}"))
-      expect lines.size == count
-      for line in lines {
-        start = ticks_at(line)
-        expect ticks_at(line[6..]) == start + length + 1
-        for tick in start..=start + length { expect is_free[tick] and booked.add(tick) }
-      }
+  expect run.exit_code == 0
+  var booked = Set<Int>()
+  for kind, (count, length) in visit_types {
+    lines = run.stdout.lines().filter(line => line.ends_with("  kind{kind}"))
+    expect lines.size == count
+    for line in lines {
+      start = ticks_at(line)
+      expect ticks_at(line[6..]) == start + length + 1
+      for tick in start..=start + length { expect is_free[tick] and booked.add(tick) }
     }
-  })
+  }
 }
 
 test "the old template waits for a window" with scenarios {
@@ -248,28 +239,26 @@ test "the old template waits for a window" with scenarios {
        "windows": [{"from": "11:00", "to": "12:00"}, {"from": "10:15", "to": "11:00"}]}]}
     `
 
-  with_clinic(clinic, () => {
-    expect run_command("clinic.json --search-days 1 --test-days 1 --tries 0") == CommandResult {
-      stdout: """
-        Keep the old template. The new one scored no better on 1 test day that the search never saw.
+  expect run_on_one_day(clinic, tries: 0) == CommandResult {
+    stdout: """
+      Keep the old template. The new one scored no better on 1 test day that the search never saw.
 
-        09:00-09:15  Follow-up
-        09:20-09:35  Follow-up
-        10:30-10:45  (break)
-        10:45-11:15  New patient
-        11:20-11:50  New patient
+      09:00-09:15  Follow-up
+      09:20-09:35  Follow-up
+      10:30-10:45  (break)
+      10:45-11:15  New patient
+      11:20-11:50  New patient
 
-        Minutes per day  Old (5-minute gaps)   New
-        Waiting                          0.0   0.0
-        Idle                            50.0  50.0
-        Overtime                         0.0   0.0
-        Score                           50.0  50.0
+      Minutes per day  Old (5-minute gaps)   New
+      Waiting                          0.0   0.0
+      Idle                            50.0  50.0
+      Overtime                         0.0   0.0
+      Score                           50.0  50.0
 
-        Score = 1 x waiting + 1 x idle + 2 x overtime. Lower is better.
+      Score = 1 x waiting + 1 x idle + 2 x overtime. Lower is better.
 
-        """,
-    }
-  })
+      """,
+  }
 }
 
 test "the old template goes around a fixed slot" with scenarios {
@@ -282,28 +271,26 @@ test "the old template goes around a fixed slot" with scenarios {
        "spread_minutes": 0, "fixed_starts": ["09:35"]}]}
     `
 
-  with_clinic(clinic, () => {
-    expect run_command("clinic.json --search-days 1 --test-days 1 --tries 0") == CommandResult {
-      stdout: """
-        Keep the old template. The new one scored no better on 1 test day that the search never saw.
+  expect run_on_one_day(clinic, tries: 0) == CommandResult {
+    stdout: """
+      Keep the old template. The new one scored no better on 1 test day that the search never saw.
 
-        09:00-09:15  Follow-up
-        09:20-09:35  Follow-up
-        09:35-10:05  New patient
-        10:05-10:20  Follow-up
-        10:25-10:55  New patient
+      09:00-09:15  Follow-up
+      09:20-09:35  Follow-up
+      09:35-10:05  New patient
+      10:05-10:20  Follow-up
+      10:25-10:55  New patient
 
-        Minutes per day  Old (5-minute gaps)   New
-        Waiting                         15.0  15.0
-        Idle                             0.0   0.0
-        Overtime                         0.0   0.0
-        Score                           15.0  15.0
+      Minutes per day  Old (5-minute gaps)   New
+      Waiting                         15.0  15.0
+      Idle                             0.0   0.0
+      Overtime                         0.0   0.0
+      Score                           15.0  15.0
 
-        Score = 1 x waiting + 1 x idle + 2 x overtime. Lower is better.
+      Score = 1 x waiting + 1 x idle + 2 x overtime. Lower is better.
 
-        """,
-    }
-  })
+      """,
+  }
 }
 
 test "the old template's gap has to keep its runs short" with scenarios {
@@ -314,28 +301,26 @@ test "the old template's gap has to keep its runs short" with scenarios {
        "spread_minutes": 0, "most_in_a_row": 2}]}
     `
 
-  with_clinic(clinic, () => {
-    expect run_command("clinic.json --search-days 1 --test-days 1 --tries 0") == CommandResult {
-      stdout: """
-        Keep the old template. The new one scored no better on 1 test day that the search never saw.
+  expect run_on_one_day(clinic, tries: 0) == CommandResult {
+    stdout: """
+      Keep the old template. The new one scored no better on 1 test day that the search never saw.
 
-        09:00-09:15  Follow-up
-        09:20-09:35  Follow-up
-        09:45-10:00  (break)
-        10:00-10:15  Follow-up
-        10:20-10:35  Follow-up
+      09:00-09:15  Follow-up
+      09:20-09:35  Follow-up
+      09:45-10:00  (break)
+      10:00-10:15  Follow-up
+      10:20-10:35  Follow-up
 
-        Minutes per day  Old (5-minute gaps)   New
-        Waiting                          0.0   0.0
-        Idle                            20.0  20.0
-        Overtime                         0.0   0.0
-        Score                           20.0  20.0
+      Minutes per day  Old (5-minute gaps)   New
+      Waiting                          0.0   0.0
+      Idle                            20.0  20.0
+      Overtime                         0.0   0.0
+      Score                           20.0  20.0
 
-        Score = 1 x waiting + 1 x idle + 2 x overtime. Lower is better.
+      Score = 1 x waiting + 1 x idle + 2 x overtime. Lower is better.
 
-        """,
-    }
-  })
+      """,
+  }
 }
 
 test "a slot is delayed to keep two fixed ones apart" with scenarios {
@@ -347,26 +332,24 @@ test "a slot is delayed to keep two fixed ones apart" with scenarios {
       {"name": "Refill", "count": 1, "slot_minutes": 15, "mean_minutes": 10, "spread_minutes": 0}]}
     `
 
-  with_clinic(clinic, () => {
-    expect run_command("clinic.json --search-days 1 --test-days 1 --tries 300") == CommandResult {
-      stdout: """
-        Keep the old template. The new one scored no better on 1 test day that the search never saw.
+  expect run_on_one_day(clinic, tries: 300) == CommandResult {
+    stdout: """
+      Keep the old template. The new one scored no better on 1 test day that the search never saw.
 
-        09:15-09:30  Follow-up
-        09:30-09:45  Refill
-        09:45-10:00  Follow-up
+      09:15-09:30  Follow-up
+      09:30-09:45  Refill
+      09:45-10:00  Follow-up
 
-        Minutes per day  Old (no gaps)   New
-        Waiting                    5.0   5.0
-        Idle                      15.0  15.0
-        Overtime                   5.0   5.0
-        Score                     30.0  30.0
+      Minutes per day  Old (no gaps)   New
+      Waiting                    5.0   5.0
+      Idle                      15.0  15.0
+      Overtime                   5.0   5.0
+      Score                     30.0  30.0
 
-        Score = 1 x waiting + 1 x idle + 2 x overtime. Lower is better.
+      Score = 1 x waiting + 1 x idle + 2 x overtime. Lower is better.
 
-        """,
-    }
-  })
+      """,
+  }
 }
 
 test "a new template keeps all three kinds of rule" with scenarios {
@@ -381,28 +364,26 @@ test "a new template keeps all three kinds of rule" with scenarios {
        "windows": [{"from": "09:30", "to": "09:40"}, {"from": "10:05", "to": "11:00"}]}]}
     `
 
-  with_clinic(clinic, () => {
-    expect run_command("clinic.json --search-days 1 --test-days 1 --tries 3000") == CommandResult {
-      stdout: """
-        Use the new template. It scored better on 1 test day that the search never saw.
+  expect run_on_one_day(clinic, tries: 3000) == CommandResult {
+    stdout: """
+      Use the new template. It scored better on 1 test day that the search never saw.
 
-        09:00-09:30  New patient
-        09:30-09:40  Refill
-        09:40-09:55  Follow-up
-        09:55-10:25  New patient
-        10:30-10:40  Refill
+      09:00-09:30  New patient
+      09:30-09:40  Refill
+      09:40-09:55  Follow-up
+      09:55-10:25  New patient
+      10:30-10:40  Refill
 
-        Minutes per day  Old (no gaps)  New
-        Waiting                    5.0  5.0
-        Idle                       5.0  0.0
-        Overtime                   0.0  0.0
-        Score                     10.0  5.0
+      Minutes per day  Old (no gaps)  New
+      Waiting                    5.0  5.0
+      Idle                       5.0  0.0
+      Overtime                   0.0  0.0
+      Score                     10.0  5.0
 
-        Score = 1 x waiting + 1 x idle + 2 x overtime. Lower is better.
+      Score = 1 x waiting + 1 x idle + 2 x overtime. Lower is better.
 
-        """,
-    }
-  })
+      """,
+  }
 }
 
 test "rules that no template keeps exit with 1" with scenarios {
@@ -413,10 +394,8 @@ test "rules that no template keeps exit with 1" with scenarios {
        "spread_minutes": 0, "most_in_a_row": 2}]}
     `
 
-  with_clinic(clinic, () => {
-    expect run_command("clinic.json --search-days 1 --test-days 1 --tries 0")
-      == CommandResult { exit_code: 1, stderr: "spacing: no template keeps the booking rules\n" }
-  })
+  expect run_on_one_day(clinic, tries: 0)
+    == CommandResult { exit_code: 1, stderr: "spacing: no template keeps the booking rules\n" }
 }
 
 test "a fixed slot across a break exits with 1" with scenarios {
@@ -428,12 +407,10 @@ test "a fixed slot across a break exits with 1" with scenarios {
        "fixed_starts": ["10:15"]}]}
     `
 
-  with_clinic(clinic, () => {
-    expect run_command("clinic.json --search-days 1 --test-days 1 --tries 0") == CommandResult {
-      exit_code: 1,
-      stderr: "spacing: \"Intake\": the fixed slot at 10:15 overlaps the break 10:30-10:45\n",
-    }
-  })
+  expect run_on_one_day(clinic, tries: 0) == CommandResult {
+    exit_code: 1,
+    stderr: "spacing: \"Intake\": the fixed slot at 10:15 overlaps the break 10:30-10:45\n",
+  }
 }
 
 test "more fixed starts than visits exit with 1" with scenarios {
@@ -445,12 +422,10 @@ test "more fixed starts than visits exit with 1" with scenarios {
        "fixed_starts": ["09:00", "11:00"]}]}
     `
 
-  with_clinic(clinic, () => {
-    expect run_command("clinic.json --search-days 1 --test-days 1 --tries 0") == CommandResult {
-      exit_code: 1,
-      stderr: "spacing: \"Refill\": it has more fixed starts than its count of 1\n",
-    }
-  })
+  expect run_on_one_day(clinic, tries: 0) == CommandResult {
+    exit_code: 1,
+    stderr: "spacing: \"Refill\": it has more fixed starts than its count of 1\n",
+  }
 }
 
 test "a current template that's kept is printed in order of time" with scenarios {
@@ -467,29 +442,27 @@ test "a current template that's kept is printed in order of time" with scenarios
       {"start": "10:30", "type": "Follow-up"}]}
     `
 
-  with_clinic(clinic, () => {
-    expect run_command("clinic.json --search-days 1 --test-days 1 --tries 0") == CommandResult {
-      stdout: """
-        Keep the old template. The new one scored no better on 1 test day that the search never saw.
+  expect run_on_one_day(clinic, tries: 0) == CommandResult {
+    stdout: """
+      Keep the old template. The new one scored no better on 1 test day that the search never saw.
 
-        09:00-09:15  Follow-up
-        09:30-10:00  New patient
-        10:00-10:15  (break)
-        10:15-10:30  Follow-up
-        10:30-10:45  Follow-up
-        11:00-11:30  New patient
+      09:00-09:15  Follow-up
+      09:30-10:00  New patient
+      10:00-10:15  (break)
+      10:15-10:30  Follow-up
+      10:30-10:45  Follow-up
+      11:00-11:30  New patient
 
-        Minutes per day  Old (current)   New
-        Waiting                    5.0   5.0
-        Idle                      15.0  15.0
-        Overtime                  10.0  10.0
-        Score                     40.0  40.0
+      Minutes per day  Old (current)   New
+      Waiting                    5.0   5.0
+      Idle                      15.0  15.0
+      Overtime                  10.0  10.0
+      Score                     40.0  40.0
 
-        Score = 1 x waiting + 1 x idle + 2 x overtime. Lower is better.
+      Score = 1 x waiting + 1 x idle + 2 x overtime. Lower is better.
 
-        """,
-    }
-  })
+      """,
+  }
 }
 
 test "a current template is scored at just its own times" with scenarios {
@@ -503,26 +476,24 @@ test "a current template is scored at just its own times" with scenarios {
       {"start": "09:40", "type": "Follow-up"}]}
     `
 
-  with_clinic(clinic, () => {
-    expect run_command("clinic.json --search-days 1 --test-days 1 --tries 2000") == CommandResult {
-      stdout: """
-        Use the new template. It scored better on 1 test day that the search never saw.
+  expect run_on_one_day(clinic, tries: 2000) == CommandResult {
+    stdout: """
+      Use the new template. It scored better on 1 test day that the search never saw.
 
-        09:00-09:15  Follow-up
-        09:20-09:35  Follow-up
-        09:40-09:55  Follow-up
+      09:00-09:15  Follow-up
+      09:20-09:35  Follow-up
+      09:40-09:55  Follow-up
 
-        Minutes per day  Old (current)  New
-        Waiting                   15.0  0.0
-        Idle                      10.0  0.0
-        Overtime                  10.0  0.0
-        Score                     45.0  0.0
+      Minutes per day  Old (current)  New
+      Waiting                   15.0  0.0
+      Idle                      10.0  0.0
+      Overtime                  10.0  0.0
+      Score                     45.0  0.0
 
-        Score = 1 x waiting + 1 x idle + 2 x overtime. Lower is better.
+      Score = 1 x waiting + 1 x idle + 2 x overtime. Lower is better.
 
-        """,
-    }
-  })
+      """,
+  }
 }
 
 const short_day: Str = `
@@ -541,26 +512,24 @@ test "a current template that can't be beaten is kept" with scenarios {
     ("10:00", "Follow-up"),
   ])
 
-  with_clinic(clinic, () => {
-    expect run_command("clinic.json --search-days 1 --test-days 1 --tries 500") == CommandResult {
-      stdout: """
-        Keep the old template. The new one scored no better on 1 test day that the search never saw.
+  expect run_on_one_day(clinic, tries: 500) == CommandResult {
+    stdout: """
+      Keep the old template. The new one scored no better on 1 test day that the search never saw.
 
-        09:00-09:15  Follow-up
-        09:20-09:50  New patient
-        10:00-10:15  Follow-up
+      09:00-09:15  Follow-up
+      09:20-09:50  New patient
+      10:00-10:15  Follow-up
 
-        Minutes per day  Old (current)  New
-        Waiting                    0.0  0.0
-        Idle                       0.0  0.0
-        Overtime                   0.0  0.0
-        Score                      0.0  0.0
+      Minutes per day  Old (current)  New
+      Waiting                    0.0  0.0
+      Idle                       0.0  0.0
+      Overtime                   0.0  0.0
+      Score                      0.0  0.0
 
-        Score = 1 x waiting + 1 x idle + 2 x overtime. Lower is better.
+      Score = 1 x waiting + 1 x idle + 2 x overtime. Lower is better.
 
-        """,
-    }
-  })
+      """,
+  }
 }
 
 test "the search improves a current template within the booking rules" with scenarios {
@@ -579,28 +548,26 @@ test "the search improves a current template within the booking rules" with scen
       {"start": "10:45", "type": "Refill"}]}
     `
 
-  with_clinic(clinic, () => {
-    expect run_command("clinic.json --search-days 1 --test-days 1 --tries 3000") == CommandResult {
-      stdout: """
-        Use the new template. It scored better on 1 test day that the search never saw.
+  expect run_on_one_day(clinic, tries: 3000) == CommandResult {
+    stdout: """
+      Use the new template. It scored better on 1 test day that the search never saw.
 
-        09:00-09:30  New patient
-        09:30-09:40  Refill
-        09:40-09:55  Follow-up
-        09:55-10:25  New patient
-        10:30-10:40  Refill
+      09:00-09:30  New patient
+      09:30-09:40  Refill
+      09:40-09:55  Follow-up
+      09:55-10:25  New patient
+      10:30-10:40  Refill
 
-        Minutes per day  Old (current)  New
-        Waiting                    5.0  5.0
-        Idle                      20.0  0.0
-        Overtime                   0.0  0.0
-        Score                     25.0  5.0
+      Minutes per day  Old (current)  New
+      Waiting                    5.0  5.0
+      Idle                      20.0  0.0
+      Overtime                   0.0  0.0
+      Score                     25.0  5.0
 
-        Score = 1 x waiting + 1 x idle + 2 x overtime. Lower is better.
+      Score = 1 x waiting + 1 x idle + 2 x overtime. Lower is better.
 
-        """,
-    }
-  })
+      """,
+  }
 }
 
 test "the timetable has the visit types' own names, and not the entries' spelling" with scenarios {
@@ -610,49 +577,45 @@ test "the timetable has the visit types' own names, and not the entries' spellin
     ("09:45", "Follow-up "),
   ])
 
-  with_clinic(clinic, () => {
-    expect run_command("clinic.json --search-days 1 --test-days 1 --tries 0") == CommandResult {
-      stdout: """
-        Keep the old template. The new one scored no better on 1 test day that the search never saw.
+  expect run_on_one_day(clinic, tries: 0) == CommandResult {
+    stdout: """
+      Keep the old template. The new one scored no better on 1 test day that the search never saw.
 
-        09:00-09:30  New patient
-        09:30-09:45  Follow-up
-        09:45-10:00  Follow-up
+      09:00-09:30  New patient
+      09:30-09:45  Follow-up
+      09:45-10:00  Follow-up
 
-        Minutes per day  Old (current)   New
-        Waiting                   25.0  25.0
-        Idle                       0.0   0.0
-        Overtime                   0.0   0.0
-        Score                     25.0  25.0
+      Minutes per day  Old (current)   New
+      Waiting                   25.0  25.0
+      Idle                       0.0   0.0
+      Overtime                   0.0   0.0
+      Score                     25.0  25.0
 
-        Score = 1 x waiting + 1 x idle + 2 x overtime. Lower is better.
+      Score = 1 x waiting + 1 x idle + 2 x overtime. Lower is better.
 
-        """,
-    }
-  })
+      """,
+  }
 }
 
 test "with a null for the current template, the old one is made up" with scenarios {
-  with_clinic(with_current_json(short_day, "null"), () => {
-    expect run_command("clinic.json --search-days 1 --test-days 1 --tries 0") == CommandResult {
-      stdout: """
-        Keep the old template. The new one scored no better on 1 test day that the search never saw.
+  expect run_on_one_day(with_current_json(short_day, "null"), tries: 0) == CommandResult {
+    stdout: """
+      Keep the old template. The new one scored no better on 1 test day that the search never saw.
 
-        09:00-09:30  New patient
-        09:40-09:55  Follow-up
-        10:05-10:20  Follow-up
+      09:00-09:30  New patient
+      09:40-09:55  Follow-up
+      10:05-10:20  Follow-up
 
-        Minutes per day  Old (10-minute gaps)  New
-        Waiting                           0.0  0.0
-        Idle                              5.0  5.0
-        Overtime                          0.0  0.0
-        Score                             5.0  5.0
+      Minutes per day  Old (10-minute gaps)  New
+      Waiting                           0.0  0.0
+      Idle                              5.0  5.0
+      Overtime                          0.0  0.0
+      Score                             5.0  5.0
 
-        Score = 1 x waiting + 1 x idle + 2 x overtime. Lower is better.
+      Score = 1 x waiting + 1 x idle + 2 x overtime. Lower is better.
 
-        """,
-    }
-  })
+      """,
+  }
 }
 
 test "a mistake in the current template exits with 1" with scenarios {
@@ -667,10 +630,8 @@ test "a mistake in the current template exits with 1" with scenarios {
 
   clinic =
     with_current(short_day, [("09:00", "New patient"), ("09:30", "Follow-up"), (start, name)])
-  with_clinic(clinic, () => {
-    expect run_command("clinic.json --search-days 1 --test-days 1 --tries 0")
-      == CommandResult { exit_code: 1, stderr: "spacing: current_template: {problem}\n" }
-  })
+  expect run_on_one_day(clinic, tries: 0)
+    == CommandResult { exit_code: 1, stderr: "spacing: current_template: {problem}\n" }
 }
 
 test "a current template that starts after a break is moved to opening time" with scenarios {
@@ -685,29 +646,27 @@ test "a current template that starts after a break is moved to opening time" wit
       {"start": "12:00", "type": "B"}, {"start": "12:25", "type": "B"}]}
     `
 
-  with_clinic(clinic, () => {
-    expect run_command("clinic.json --search-days 1 --test-days 1 --tries 5000") == CommandResult {
-      stdout: """
-        Use the new template. It scored better on 1 test day that the search never saw.
+  expect run_on_one_day(clinic, tries: 5000) == CommandResult {
+    stdout: """
+      Use the new template. It scored better on 1 test day that the search never saw.
 
-        09:00-09:30  A
-        09:35-09:55  B
-        10:00-10:15  (break)
-        10:15-10:45  A
-        10:50-11:10  B
-        11:30-12:00  (break)
+      09:00-09:30  A
+      09:35-09:55  B
+      10:00-10:15  (break)
+      10:15-10:45  A
+      10:50-11:10  B
+      11:30-12:00  (break)
 
-        Minutes per day  Old (current)  New
-        Waiting                    1.0  0.0
-        Idle                      65.0  0.0
-        Overtime                   0.0  1.0
-        Score                     66.0  2.0
+      Minutes per day  Old (current)  New
+      Waiting                    1.0  0.0
+      Idle                      65.0  0.0
+      Overtime                   0.0  1.0
+      Score                     66.0  2.0
 
-        Score = 1 x waiting + 1 x idle + 2 x overtime. Lower is better.
+      Score = 1 x waiting + 1 x idle + 2 x overtime. Lower is better.
 
-        """,
-    }
-  })
+      """,
+  }
 }
 
 test "with no booking rules, a better day beyond the breaks is found" with scenarios {
@@ -718,28 +677,25 @@ test "with no booking rules, a better day beyond the breaks is found" with scena
       {"name": "A", "count": 2, "slot_minutes": 45, "mean_minutes": 54, "spread_minutes": 7}]}
     `
 
-  with_clinic(clinic, () => {
-    expect run_command("clinic.json --search-days 20 --test-days 200 --tries 5000")
-      == CommandResult {
-        stdout: """
-          Use the new template. It scored better on 200 test days that the search never saw.
+  expect run_on(clinic, "--search-days 20 --test-days 200 --tries 5000") == CommandResult {
+    stdout: """
+      Use the new template. It scored better on 200 test days that the search never saw.
 
-          08:45-09:15  (break)
-          09:15-10:00  A
-          10:45-11:00  (break)
-          12:35-13:20  A
+      08:45-09:15  (break)
+      09:15-10:00  A
+      10:45-11:00  (break)
+      12:35-13:20  A
 
-          Minutes per day  Old (no gaps)    New
-          Waiting                    0.0    0.0
-          Idle                       0.4  176.4
-          Overtime                   9.0    0.0
-          Score                     18.0    0.0
+      Minutes per day  Old (no gaps)    New
+      Waiting                    0.0    0.0
+      Idle                       0.4  176.4
+      Overtime                   9.0    0.0
+      Score                     18.0    0.0
 
-          Score = 1 x waiting + 0 x idle + 2 x overtime. Lower is better.
+      Score = 1 x waiting + 0 x idle + 2 x overtime. Lower is better.
 
-          """,
-      }
-  })
+      """,
+  }
 }
 
 test "a gain of less than 1 point a day keeps the old template" with scenarios {
@@ -752,25 +708,23 @@ test "a gain of less than 1 point a day keeps the old template" with scenarios {
       {"start": "09:00", "type": "Follow-up"}, {"start": "09:15", "type": "Follow-up"}]}
     `
 
-  with_clinic(clinic, () => {
-    expect run_command("clinic.json --search-days 1 --test-days 3 --tries 2000") == CommandResult {
-      stdout: """
-        Keep the old template. The new one gained less than 1 point a day on 3 test days that the search never saw.
+  expect run_on(clinic, "--search-days 1 --test-days 3 --tries 2000") == CommandResult {
+    stdout: """
+      Keep the old template. The new one gained less than 1 point a day on 3 test days that the search never saw.
 
-        09:00-09:15  Follow-up
-        09:15-09:30  Follow-up
+      09:00-09:15  Follow-up
+      09:15-09:30  Follow-up
 
-        Minutes per day  Old (current)  New
-        Waiting                    2.9  0.0
-        Idle                       0.0  2.1
-        Overtime                   0.0  0.0
-        Score                      2.9  2.1
+      Minutes per day  Old (current)  New
+      Waiting                    2.9  0.0
+      Idle                       0.0  2.1
+      Overtime                   0.0  0.0
+      Score                      2.9  2.1
 
-        Score = 1 x waiting + 1 x idle + 2 x overtime. Lower is better.
+      Score = 1 x waiting + 1 x idle + 2 x overtime. Lower is better.
 
-        """,
-    }
-  })
+      """,
+  }
 }
 
 test "a gain of exactly 1 point a day is enough" with scenarios {
@@ -783,25 +737,23 @@ test "a gain of exactly 1 point a day is enough" with scenarios {
       {"start": "09:00", "type": "Follow-up"}, {"start": "09:15", "type": "Follow-up"}]}
     `
 
-  with_clinic(clinic, () => {
-    expect run_command("clinic.json --search-days 1 --test-days 3 --tries 2000") == CommandResult {
-      stdout: """
-        Use the new template. It scored better on 3 test days that the search never saw.
+  expect run_on(clinic, "--search-days 1 --test-days 3 --tries 2000") == CommandResult {
+    stdout: """
+      Use the new template. It scored better on 3 test days that the search never saw.
 
-        09:00-09:15  Follow-up
-        09:20-09:35  Follow-up
+      09:00-09:15  Follow-up
+      09:20-09:35  Follow-up
 
-        Minutes per day  Old (current)  New
-        Waiting                    3.0  0.0
-        Idle                       0.0  2.0
-        Overtime                   0.0  0.0
-        Score                      3.0  2.0
+      Minutes per day  Old (current)  New
+      Waiting                    3.0  0.0
+      Idle                       0.0  2.0
+      Overtime                   0.0  0.0
+      Score                      3.0  2.0
 
-        Score = 1 x waiting + 1 x idle + 2 x overtime. Lower is better.
+      Score = 1 x waiting + 1 x idle + 2 x overtime. Lower is better.
 
-        """,
-    }
-  })
+      """,
+  }
 }
 
 test "the gain is weighted, averaged over the test days and not rounded" with scenarios {
@@ -820,10 +772,8 @@ test "the gain is weighted, averaged over the test days and not rounded" with sc
     Days.play.answer_next(Totals { waiting, idle: 0, overtime: 0 })
   }
 
-  with_clinic(long_visit_first, () => {
-    expect run_command("clinic.json --search-days 7 --test-days {days} --tries 0").stdout.lines()[0]
-      == "{advice} on {days.with_commas()} test days that the search never saw."
-  })
+  expect run_on(long_visit_first, "--search-days 7 --test-days {days} --tries 0").stdout.lines()[0]
+    == "{advice} on {days.with_commas()} test days that the search never saw."
 }
 
 test "pasted names match, and print without their marks" with scenarios {
@@ -839,26 +789,24 @@ test "pasted names match, and print without their marks" with scenarios {
       {"start": "09:40", "type": "Refill\r\n"}]}
     `
 
-  with_clinic(clinic, () => {
-    expect run_command("clinic.json --search-days 1 --test-days 1 --tries 0") == CommandResult {
-      stdout: """
-        Keep the old template. The new one scored no better on 1 test day that the search never saw.
+  expect run_on_one_day(clinic, tries: 0) == CommandResult {
+    stdout: """
+      Keep the old template. The new one scored no better on 1 test day that the search never saw.
 
-        09:00-09:10  Refill
-        09:10-09:40  New patient
-        09:40-09:50  Refill
+      09:00-09:10  Refill
+      09:10-09:40  New patient
+      09:40-09:50  Refill
 
-        Minutes per day  Old (current)  New
-        Waiting                    0.0  0.0
-        Idle                       0.0  0.0
-        Overtime                   0.0  0.0
-        Score                      0.0  0.0
+      Minutes per day  Old (current)  New
+      Waiting                    0.0  0.0
+      Idle                       0.0  0.0
+      Overtime                   0.0  0.0
+      Score                      0.0  0.0
 
-        Score = 1 x waiting + 1 x idle + 2 x overtime. Lower is better.
+      Score = 1 x waiting + 1 x idle + 2 x overtime. Lower is better.
 
-        """,
-    }
-  })
+      """,
+  }
 }
 
 test "a pasted name that reads as another, as a break or as nothing exits with 1" with scenarios {
@@ -868,10 +816,8 @@ test "a pasted name that reads as another, as a break or as nothing exits with 1
     (["\u{2800}"], `"visit_types[0].name": can't be blank`),
   )
 
-  with_clinic(with_visit_types(empty_hour, names, count: 1, minutes: 10), () => {
-    expect run_command("clinic.json --search-days 1 --test-days 1 --tries 0")
-      == CommandResult { exit_code: 1, stderr: "spacing: {problem}\n" }
-  })
+  expect run_on_one_day(with_visit_types(empty_hour, names, count: 1, minutes: 10), tries: 0)
+    == CommandResult { exit_code: 1, stderr: "spacing: {problem}\n" }
 }
 
 // Only the refill fits between the two fixed slots, and the other 14 types have too many orders.
@@ -894,25 +840,17 @@ fn hard_day() -> Text {
 
 test "giving up asks for a current template, and one that fits is accepted" with scenarios {
   set_time_limit(120s)
-  command = "clinic.json --search-days 1 --test-days 1 --tries 0"
-  with_clinic(hard_day(), () => {
-    problem = "gave up fitting the slots to the booking rules"
-    expect run_command(command) == CommandResult {
-      exit_code: 1,
-      stderr: "spacing: {problem}: give a day that fits as current_template\n",
-    }
+  problem = "gave up fitting the slots to the booking rules"
+  expect run_on_one_day(hard_day(), tries: 0) == CommandResult {
+    exit_code: 1,
+    stderr: "spacing: {problem}: give a day that fits as current_template\n",
+  }
 
-    var slots: List<(Text, Text)> = [
-      ("16:50", "Therapy"),
-      ("17:20", "Refill"),
-      ("17:30", "Therapy"),
-    ]
-    for at in 0..28 {
-      start = 480 + 15 * at + if at < 4 { 0 } else if at < 14 { 20 } else { 60 }
-      slots.push((clinic.clock(start), "T{at / 2 + 1}"))
-    }
+  var slots: List<(Text, Text)> = [("16:50", "Therapy"), ("17:20", "Refill"), ("17:30", "Therapy")]
+  for at in 0..28 {
+    start = 480 + 15 * at + if at < 4 { 0 } else if at < 14 { 20 } else { 60 }
+    slots.push((clinic.clock(start), "T{at / 2 + 1}"))
+  }
 
-    scenarios.write_file("clinic.json", with_current(hard_day(), slots))
-    expect run_command(command).exit_code == 0
-  })
+  expect run_on_one_day(with_current(hard_day(), slots), tries: 0).exit_code == 0
 }
