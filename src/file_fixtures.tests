@@ -42,6 +42,15 @@ pub const empty_hour: Str = `{"opens": "09:00", "closes": "10:00", "visit_types"
 
 pub const example: Str = embed "../examples/clinic.json"
 
+pub const short_day: Str = `
+  {"opens": "09:00", "closes": "10:30",
+   "visit_types": [
+    {"name": "New patient", "count": 1, "slot_minutes": 30, "mean_minutes": 40,
+     "spread_minutes": 0},
+    {"name": "Follow-up", "count": 2, "slot_minutes": 15, "mean_minutes": 20,
+     "spread_minutes": 0}]}
+  `
+
 pub const morning: Str = `
   {"opens": "09:00", "closes": "12:00", "breaks": [{"from": "10:00", "to": "10:15"}],
    "current_template": null,
