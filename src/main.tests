@@ -92,6 +92,18 @@ test "a missing file or a wrong option exits with 2" with scenarios {
   })
 }
 
+test "a wrong option is refused by its name" with scenarios {
+  clinic = `
+    {"opens": "09:00", "closes": "10:00",
+     "visit_types": [
+      {"name": "Follow-up", "count": 2, "slot_minutes": 15, "mean_minutes": 15,
+       "spread_minutes": 0}]}
+    `
+
+  run = run_on(clinic, "--search-days 1 --test-days 0 --tries 0")
+  expect run.exit_code == 2 and run.stdout == "" and run.stderr.contains("test-days")
+}
+
 test "a report that can't be written exits with 2" with scenarios {
   Stdout.write_unbuffered.answer_next(:failed(:full))
   run = run_on(overrunning, "--test-days 1 --tries 0")

@@ -134,3 +134,19 @@ test "a mistake in the current template exits with 1" with scenarios {
   expect run_on_one_day(clinic, tries: 0)
     == CommandResult { exit_code: 1, stderr: "spacing: current_template: {problem}\n" }
 }
+
+test "the earliest slot's mistake is reported, before a wrong count" with scenarios {
+  clinic = `
+    {"opens": "09:00", "closes": "10:00",
+     "visit_types": [
+      {"name": "Follow-up", "count": 2, "slot_minutes": 15, "mean_minutes": 15,
+       "spread_minutes": 0}],
+     "current_template": [
+      {"start": "09:50", "type": "Follow-up"}, {"start": "09:10", "type": "Follow-up"},
+      {"start": "09:00", "type": "Follow-up"}]}
+    `
+
+  problem = `the slot for "Follow-up" at 09:00 overlaps the one for "Follow-up" at 09:10`
+  expect run_on_one_day(clinic, tries: 0)
+    == CommandResult { exit_code: 1, stderr: "spacing: current_template: {problem}\n" }
+}

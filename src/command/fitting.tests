@@ -13,6 +13,24 @@ test "slots that can't fit between the breaks exit with 1" with scenarios {
   }
 }
 
+test "with any booking rule, a day that its breaks rule out is blamed on the rules" with scenarios {
+  clinic = `
+    {"opens": "09:00", "closes": "12:00", "breaks": [{"from": "10:00", "to": "10:30"}],
+     "visit_types": [
+      {"name": "Therapy", "count": 3, "slot_minutes": 50, "mean_minutes": 50,
+       "spread_minutes": 0}]}
+    `
+
+  expect run_on_one_day(clinic, tries: 0) == CommandResult {
+    exit_code: 1,
+    stderr: "spacing: no order of the slots fits between the breaks\n",
+  }
+
+  ruled = clinic.replace(`"count": 3`, `"count": 3, "most_in_a_row": 99`)
+  expect run_on_one_day(ruled, tries: 0)
+    == CommandResult { exit_code: 1, stderr: "spacing: no template keeps the booking rules\n" }
+}
+
 test "rules that no template keeps exit with 1" with scenarios {
   clinic = `
     {"opens": "09:00", "closes": "17:00", "breaks": [],

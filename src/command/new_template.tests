@@ -137,3 +137,41 @@ test "the search improves a current template within the booking rules" with scen
       """,
   }
 }
+
+// The search hasn't settled after so few tries, so a change to its random draws shows here.
+test "a short search always gives the same answer for its seed" with scenarios {
+  clinic = `
+    {"opens": "09:00", "closes": "12:00", "breaks": [{"from": "10:15", "to": "10:30"}],
+     "visit_types": [
+      {"name": "New patient", "count": 2, "slot_minutes": 30, "mean_minutes": 32,
+       "spread_minutes": 12, "no_show_percent": 10},
+      {"name": "Follow-up", "count": 4, "slot_minutes": 15, "mean_minutes": 17,
+       "spread_minutes": 6, "no_show_percent": 20},
+      {"name": "Refill", "count": 2, "slot_minutes": 10, "mean_minutes": 8, "spread_minutes": 2}]}
+    `
+
+  expect run_on(clinic, "--search-days 20 --test-days 200 --tries 150 --seed 7") == CommandResult {
+    stdout: """
+      Use the new template. It scored better on 200 test days that the search never saw.
+
+      09:00-09:10  Refill
+      09:10-09:25  Follow-up
+      09:25-09:40  Follow-up
+      09:40-09:55  Follow-up
+      10:00-10:15  Follow-up
+      10:15-10:30  (break)
+      10:30-10:40  Refill
+      10:40-11:10  New patient
+      11:10-11:40  New patient
+
+      Minutes per day  Old (no gaps)   New
+      Waiting                   33.0  13.0
+      Idle                      26.0  28.2
+      Overtime                   6.2   6.2
+      Score                     71.3  53.6
+
+      Score = 1 x waiting + 1 x idle + 2 x overtime. Lower is better.
+
+      """,
+  }
+}
