@@ -30,7 +30,7 @@ test "a rearranged day counts as no gaps, and keeps its delays with larger ones"
   expect slots_with_gap([apart, early], 5) == slots_at([(1, 60), (0, 75), (0, 90), (0, 150)])
 }
 
-// Books the file's order minute by minute, as the ticket words it, without looking at runs.
+// Books the file's order around the fixed slots, minute by minute, without looking at runs.
 fn listed_with_gap(clinic: Clinic, gap: Int) -> List<Slot>? {
   var slots = fixed_slots(clinic), start = 0
   for kind, visit in clinic.visit_types {
