@@ -166,6 +166,7 @@ class Reports(unittest.TestCase):
 
         plan = {"seed": 1, "search_days": 400, "test_days": 5000, **options}
         model = Model(clinic)
+        self.assertCountEqual([name for _, name in shown], [each["name"] for each in model.visits])
         self.assertTrue(model.keeps_booking_rules(shown), report)
         search_days = model.invent(plan["seed"], range(-plan["search_days"], 0))
         old_template, old_heading = model.old_template(search_days)
@@ -191,6 +192,7 @@ class Reports(unittest.TestCase):
 
     def test_the_example_prints_what_the_readme_shows(self):
         report = self.checked_report(json.loads((PROJECT / "examples/clinic.json").read_text()))
+        self.assertTrue(report.startswith("Use the new template."), report)
         self.assertIn(textwrap.indent(report, "    "), (PROJECT / "README.md").read_text())
 
     def test_an_awkward_clinic_with_more_days_than_the_defaults(self):
