@@ -12,6 +12,7 @@ import ./template { Slot, Template, with_fixed }
 pub data Block { first: Size, last: Size } where first <= last
 
 pub type Move =
+  | stay                        // changes nothing, for a template whose slots are all fixed
   | shift(Block, minutes: Int)  // starts the whole block later, or earlier if it's negative
   | swap_ends(Block)            // exchanges the block's first and last visits
   | rotate(Block, count: Size)  // moves this many visits from the block's front to its back
@@ -25,15 +26,32 @@ data Draft { kind: Size, start: Int, length: Int, gap: Int, openings: [Span] }
 
 fn Draft.middle(self) -> Int { @start + @length / 2 }
 
+// With no booking rules, every kind's openings are the sessions. They're needed for each try, so
+// they aren't worked out again for each kind.
+type Openings = same_for_all(List<Span>) | by_kind(List<List<Span>>)
+
+fn Openings.of(clinic: Clinic) -> Openings {
+  if clinic.has_booking_rules() {
+    :by_kind(clinic.openings())
+  } else {
+    :same_for_all(clinic.sessions())
+  }
+}
+
+fn Openings.for_kind(self, kind: Size) -> [Span] {
+  match self {
+    :same_for_all(sessions) => sessions
+    :by_kind(openings) => openings[kind]
+  }
+}
+
 // Returns none if the move leaves the visits in an order that can't fit in the day, or makes a run
 // too long.
 pub fn apply(template: Template, move: Move) -> Template? {
   claim if result is some(moved) { identical(moved.clinic, template.clinic) }
 
-  // With no booking rules, every kind's openings are the sessions, which are quicker to work out.
-  sessions = template.clinic.sessions()
-  openings = if template.clinic.has_booking_rules() { template.clinic.openings() } else { [] }
-  var drafts = drafts_of(template, sessions, openings)
+  openings = Openings.of(template.clinic)
+  var drafts = drafts_of(template, openings)
   make(move, edit drafts)
 
   var slots = List<Slot>()
@@ -46,17 +64,15 @@ pub fn apply(template: Template, move: Move) -> Template? {
 
 fn make(move: Move, edit drafts: List<Draft>) {
   match move {
+    :stay => {}
     :shift(block, minutes) => {
       for edit draft in drafts[block.first..=block.last] { draft.start += minutes }
       if minutes < 0 { push_earlier(edit drafts) }
     }
     :swap_ends(block) =>
       reorder(edit drafts[block.first..=block.last], part => { part.swap(0, part.size - 1) })
-    :rotate(block, count) => reorder(edit drafts[block.first..=block.last], part => {
-      part[..count].reverse()
-      part[count..].reverse()
-      part.reverse()
-    })
+    :rotate(block, count) =>
+      reorder(edit drafts[block.first..=block.last], part => { part.rotate_left(count) })
     :jump(at, to) => {
       jumper = Draft { ..drafts.remove(at), start: to }
       place = drafts.count(draft => draft.middle() < jumper.middle())
@@ -77,11 +93,11 @@ fn make(move: Move, edit drafts: List<Draft>) {
   push_earlier(edit drafts)
 }
 
-fn drafts_of(template: Template, sessions: [Span], by_kind: [List<Span>]) -> List<Draft> {
+fn drafts_of(template: Template, all_openings: Openings) -> List<Draft> {
   var drafts = List<Draft>()
   for at, slot in template.slots {
     if slot.is_fixed(template.clinic) { continue }
-    openings = if by_kind.is_empty() { sessions } else { by_kind[slot.kind][..] }
+    openings = all_openings.for_kind(slot.kind)
     end = slot.end(template.clinic)
     opening = openings.first_where(span => end <= span.end) else panic("a slot is in an opening")
     next = template.slots.get(at + 1)?.start else end
@@ -125,19 +141,32 @@ fn push_earlier(edit drafts: [Draft]) {
   }
 }
 
+// A seed's answer depends on every draw from here on, so changing the odds, or even the order of
+// the draws, changes what users are told.
 pub fn random_move(template: Template, edit rng: random.Rng) -> Move {
   clinic = template.clinic
   unfixed = template.slots.filter(slot => not slot.is_fixed(clinic))
-  if unfixed.is_empty() { return :series([]) }
+  if unfixed.is_empty() { return :stay }
 
-  // Under tight rules, there may be no way to a better template by single moves that each keep
-  // them.
+  // Most tries are one move. The rest are two or three that are judged together, since the way to a
+  // better template may lead through one that scores far worse or breaks a rule.
   count = if rng.chance(0.6) { 1 } else { rng.between(2, 3) }
-  :series(List.filled_by(count, _ => match rng.below(8) {
-    0 => :trade(random_block(unfixed.size, edit rng))
-    1 | 2 => random_jump(clinic, unfixed, edit rng)
-    else => block_move(unfixed.size, clinic.step, edit rng)
-  }))
+  :series(List.filled_by(count, _ => random_single_move(clinic, unfixed, edit rng)))
+}
+
+// Of every 32 moves, about 8 are jumps, 4 are trades, 5 swap a block's ends, 5 rotate a block and
+// 10 shift one. Shifts tune the gaps, jumps reach distant parts of the day, and the rest reorder.
+fn random_single_move(clinic: Clinic, unfixed: [Slot], edit rng: random.Rng) -> Move {
+  roll = rng.below(8)
+  if roll is 1 | 2 { return random_jump(clinic, unfixed, edit rng) }
+
+  block = random_block(unfixed.size, edit rng)
+  if roll == 0 { return :trade(block) }
+  match rng.below(4) {
+    0 => :swap_ends(block)
+    1 => :rotate(block, rng.between(1, max(block.last - block.first, 1)))
+    else => :shift(block, random_shift_minutes(clinic.step, edit rng))
+  }
 }
 
 // Every opening that can hold the slot is as likely, so a narrow window isn't overlooked. The
@@ -158,14 +187,8 @@ fn random_block(size: Size, edit rng: random.Rng) -> Block {
   Block { first: min(one, other), last: max(one, other) }
 }
 
-fn block_move(size: Size, step: Length, edit rng: random.Rng) -> Move {
-  block = random_block(size, edit rng)
-  match rng.below(4) {
-    0 => :swap_ends(block)
-    1 => :rotate(block, rng.between(1, max(block.last - block.first, 1)))
-    else => {
-      steps = if rng.chance(0.7) { 1 } else { rng.between(2, 6) }
-      :shift(block, steps * step * if rng.chance(0.5) { 1 } else { -1 })
-    }
-  }
+// Most shifts are a single step, since a good template is usually close to a better one.
+fn random_shift_minutes(step: Length, edit rng: random.Rng) -> Int {
+  steps = if rng.chance(0.7) { 1 } else { rng.between(2, 6) }
+  steps * step * if rng.chance(0.5) { 1 } else { -1 }
 }

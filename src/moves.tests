@@ -51,7 +51,7 @@ fn order_after(template: Template, move: Move) -> List<Size> {
   clinic = template.clinic
   var slots = copy template.slots
   match move {
-    :shift(_, _) => {}
+    :stay | :shift(_, _) => {}
     :swap_ends(ends) | :trade(ends) => slots.swap(ends.first, ends.last)
     :rotate(part, count) => for _ in 0..count { slots.insert(part.last, slots.remove(part.first)) }
     :jump(at, start) => {
