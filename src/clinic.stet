@@ -1,8 +1,8 @@
 // A clinic's day: its hours, the visits that it wants, and what it minds most.
 
 import json { Json }
-import unicode
 import ./template { Slot }
+import ./visit_name { Name }
 
 pub const minutes_per_day = 24 * 60
 
@@ -17,36 +17,6 @@ pub data Span { start: Minute, end: Minute } where start < end
 pub type Mean = F64 where 1.0 <= it <= 1440.0, "must be 1 to 1440"
 pub type Spread = F64 where 0.0 <= it <= 1440.0, "must be 0 to 1440"
 pub type Percent = F64 where 0.0 <= it <= 100.0, "must be 0 to 100"
-
-// What the timetable shows for a break, in place of a visit's name.
-pub const break_label = "(break)"
-
-pub type Name = Text
-  where not it.is_blank() and not as_seen(it).is_empty(), "can't be blank",
-    as_seen(it) != break_label, "can't be (break)"
-
-// Leaves out the direction marks that come with pasted text, and turns its blanks into spaces. A
-// table would print most of them as U+FFFD.
-pub fn tidied(name: Str) -> Text {
-  var text = ""
-  for c in name.chars {
-    match c {
-      '\u{202a}'..='\u{202e}' | '\u{2066}'..='\u{2069}' => {}
-      '\t' | '\r' | '\n' | '\u{2800}' => text.push_char(' ')
-      else => text.push_char(c)
-    }
-  }
-
-  text
-}
-
-// Returns what a reader sees of a name in the timetable, which leaves out invisible characters and
-// extra spaces.
-pub fn as_seen(name: Str) -> Text {
-  printed = unicode.format_table([[tidied(name)]], [])
-  visible = unicode.split_where(printed, unicode.is_default_ignorable).join("")
-  unicode.nfc(unicode.words(visible).join(" "))
-}
 
 pub type RunLimit = Int where it >= 1
 

@@ -1,7 +1,8 @@
 // Refuses a clinic that makes no sense. Its current template is checked apart from this.
 
-import ./clinic { Clinic, as_seen, clock }
+import ./clinic { Clinic, clock }
 import ./template { Slot, end_of, fixed_slots }
+import ./visit_name { as_seen }
 
 pub data InvalidClinic { message: Text }
 

@@ -3,12 +3,12 @@
 
 import json { Json }
 import ./clinic {
-  Clinic, Count, Length, Mean, Minute, Name, Percent, Span, Spread, VisitType, Weights, as_seen,
-  clock,
+  Clinic, Count, Length, Mean, Minute, Percent, Span, Spread, VisitType, Weights, clock,
 }
 import ./clinic_checks { InvalidClinic, check_clinic, mistake_in }
 import ./current_template { check_current_template, template_mistake }
 import ./template { Slot, keeps_rules }
+import ./visit_name { Name, as_seen }
 
 data ClockTime { minute: Minute }
 

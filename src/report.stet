@@ -1,10 +1,11 @@
 // Words what the command prints.
 
 import unicode
-import ./clinic { Clinic, Span, break_label, tidied }
+import ./clinic { Clinic, Span }
 import ./sample { score }
 import ./template { Slot, Template }
 import ./trial { Trial }
+import ./visit_name { break_label, for_printing }
 
 // The totals are seconds over all the test days, and a point is a weighted minute.
 spec fn gains_a_point_a_day(trial: Trial) -> Bool {
@@ -111,5 +112,6 @@ fn entries_of(template: Template) -> List<Entry> {
 fn timetable(template: Template) -> Text {
   claim before entries_of(shown) { identical(shown, template) }
 
-  unicode.format_table(entries_of(template).map(entry => ["{entry.span}", tidied(entry.label)]), [])
+  entries = entries_of(template)
+  unicode.format_table(entries.map(entry => ["{entry.span}", for_printing(entry.label)]), [])
 }
