@@ -2,22 +2,13 @@
 
 import json { Json }
 import ./template { Slot }
+import ./time_of_day { Length, Minute, Span, are_apart, covers, minutes_per_day, without }
 import ./visit_name { Name }
 
-pub const minutes_per_day = 24 * 60
-
-// A time of day, in minutes since midnight.
-pub type Minute = Int where 0 <= it <= minutes_per_day
-pub type Length = Int where 1 <= it <= minutes_per_day
 pub type Count = Int where 0 <= it <= minutes_per_day
-
-// A span includes its start and not its end.
-pub data Span { start: Minute, end: Minute } where start < end
-
 pub type Mean = F64 where 1.0 <= it <= 1440.0, "must be 1 to 1440"
 pub type Spread = F64 where 0.0 <= it <= 1440.0, "must be 0 to 1440"
 pub type Percent = F64 where 0.0 <= it <= 100.0, "must be 0 to 100"
-
 pub type RunLimit = Int where it >= 1
 
 pub data VisitType {
@@ -68,21 +59,6 @@ pub data Clinic {
   current_template: List<Slot>? = none,  // the slots that it books today, in order
 }
 
-pub spec fn covers(spans: [Span], minute: Int) -> Bool {
-  any span in spans { span.start <= minute < span.end }
-}
-
-pub spec fn fits_in(spans: [Span], start: Int, length: Int) -> Bool {
-  any span in spans { span.start <= start and start + length <= span.end }
-}
-
-// They're in order, and no two touch.
-pub spec fn are_apart(spans: [Span]) -> Bool {
-  every later in 0..spans.size {
-    every at in 0..later { spans[at].end < spans[later].start }
-  }
-}
-
 pub spec fn Clinic.has_breaks_within_hours(self) -> Bool {
   every pause in @breaks { @hours.start <= pause.start and pause.end <= @hours.end }
 }
@@ -100,32 +76,6 @@ pub fn Clinic.sessions(self) -> List<Span> {
   claim every at in 1..result.size { result[at - 1].end < result[at].start }
 
   without(@hours, @breaks)
-}
-
-// Returns the stretches of `whole` that no part covers, in order.
-fn without(whole: Span, parts: [Span]) -> List<Span> {
-  claim are_apart(result)
-  claim every minute: Int {
-    covers(result, minute) == (whole.start <= minute < whole.end and not covers(parts, minute))
-  }
-
-  var rest = List<Span>(), start = whole.start
-  sorted = parts.sorted_by(part => part.start)
-  for at, part in sorted {
-    invariant whole.start <= start and every done in sorted[..at] { done.end <= start }
-    invariant are_apart(rest) and every span in rest { span.end < start }
-    invariant every minute: Int {
-      covers(rest, minute)
-        == (whole.start <= minute < min(start, whole.end) and not covers(sorted, minute))
-    }
-
-    end = min(part.start, whole.end)
-    if start < end { rest.push(Span { start, end }) }
-    start = max(start, part.end)
-  }
-
-  if start < whole.end { rest.push(Span { start, end: whole.end }) }
-  rest
 }
 
 pub fn Clinic.has_booking_rules(self) -> Bool {
@@ -181,36 +131,8 @@ pub fn Clinic.has_break_between(self, from: Int, to: Int) -> Bool {
   @breaks.any(pause => from <= pause.start < to)
 }
 
-// Returns the first start from `earliest` on at which a slot fits in a session.
-pub fn first_fit(sessions: [Span], earliest: Int, length: Int) -> Int? {
-  claim if result is some(first) { earliest <= first and fits_in(sessions, first, length) }
-  claim every start: Int {
-    if are_apart(sessions)
-        and length > 0
-        and earliest <= start
-        and fits_in(sessions, start, length) {
-      result is some(first) and first <= start
-    }
-  }
-
-  session = try sessions.first_where(span => max(earliest, span.start) + length <= span.end)
-  max(earliest, session.start)
-}
-
-// Returns the last start up to `latest` at which a slot fits in a session.
-pub fn last_fit(sessions: [Span], latest: Int, length: Int) -> Int? {
-  session = try sessions.last_where(span => min(latest, span.end - length) >= span.start)
-  min(latest, session.end - length)
-}
-
 pub fn Clinic.working_minutes(self) -> Int { @sessions().sum(span => span.end - span.start) }
 
 pub fn Clinic.booked_minutes(self) -> Int {
   @visit_types.sum(visit => visit.count * visit.slot_minutes)
-}
-
-pub fn clock(minute: Minute) -> Text { "{(minute / 60).zero_pad(2)}:{(minute % 60).zero_pad(2)}" }
-
-pub Span is Shown {
-  fn text(self) -> Text { "{clock(@start)}-{clock(@end)}" }
 }

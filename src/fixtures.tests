@@ -1,9 +1,10 @@
 // Small clinics and templates for the tests of other modules.
 import random
-import ./clinic { Clinic, Count, Length, Minute, Span, VisitType, Weights, first_fit }
+import ./clinic { Clinic, Count, VisitType, Weights }
 import ./old_module { Totals }
 import ./sample { DayCount, DayNumbers, Sample }
 import ./template { Slot, Template }
+import ./time_of_day { Length, Minute, Span, first_fit }
 
 // Visits that always last just as long as their slots.
 pub fn visits(count: Count, minutes: Length) -> VisitType {

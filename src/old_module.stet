@@ -1,8 +1,9 @@
 // Calls the clinic's old Python module, legacy/telehealth.py. old_module.py answers the port.
 
 import glue
-import ./clinic { Length, Minute, Span, VisitType, Weights }
+import ./clinic { VisitType, Weights }
 import ./template { Slot }
+import ./time_of_day { Length, Minute, Span }
 
 // Seconds, added up over some days.
 pub data Totals { waiting: Size, idle: Size, overtime: Size }

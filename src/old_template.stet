@@ -12,13 +12,13 @@
 // Arranging has to tell types apart and choose times as well as an order, and it's proved to
 // overlook no template. They can also find different days for the same clinic.
 
-import ./clinic { Minute }
 import ./fit_error { FitError }
 import ./old_module { Days }
 import ./packing
 import ./sample { Sample, score }
 import ./spacing { Uniform }
 import ./template { Template, has_no_template }
+import ./time_of_day { Minute }
 
 pub type Origin =
   | current              // the clinic's file lists it

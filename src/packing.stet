@@ -2,8 +2,9 @@
 // given, and on a tight day the order in the clinic's file may waste too much before each break.
 
 import random
-import ./clinic { Clinic, Span, first_fit }
+import ./clinic { Clinic }
 import ./fit_error { FitError }
+import ./time_of_day { Span, first_fit }
 
 // This is bin packing, so a day with dozens of slot lengths could otherwise take years.
 const default_max_dead_ends = 500_000

@@ -1,9 +1,10 @@
 // Words what the command prints.
 
 import unicode
-import ./clinic { Clinic, Span }
+import ./clinic { Clinic }
 import ./sample { score }
 import ./template { Slot, Template }
+import ./time_of_day { Span }
 import ./trial { Trial }
 import ./visit_name { break_label, for_printing }
 

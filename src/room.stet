@@ -1,7 +1,8 @@
 // Says how much of a day is left for groups of visit types. Without it, a search would only notice
 // that the morning's types no longer fit once it had tried every order of the afternoon.
 
-import ./clinic { Clinic, Length, Span, are_apart, first_fit, fits_in, minutes_per_day }
+import ./clinic { Clinic }
+import ./time_of_day { Length, Span, are_apart, first_fit, fits_in, minutes_per_day }
 
 // `room[time]` is the most minutes that unfixed slots of these kinds can fill from that time on.
 pub data Group { kinds: List<Size>, room: List<Int> }

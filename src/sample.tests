@@ -1,5 +1,6 @@
-import ./clinic { Minute, VisitType }
+import ./clinic { VisitType }
 import ./fixtures { play_at, sample_of, small_clinic, visits }
+import ./time_of_day { Minute }
 
 test "Python plays a template through every day" {
   // Visits of 40 minutes start at 01:00, 01:40 (10 late, and 20 into the break) and 02:35.

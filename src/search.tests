@@ -1,10 +1,11 @@
 import glue
-import ./clinic { Clinic, Minute, Span, VisitType, Weights }
+import ./clinic { Clinic, VisitType, Weights }
 import ./fixtures {
   all_templates, draw_tiny_clinic, sample_of, slots_at, small_clinic, spans, template_at, visits,
 }
 import ./old_module { Days, Totals }
 import ./old_template { best_uniform }
+import ./time_of_day { Minute, Span }
 
 fn score_on(sample: Sample, template: Template) -> i128 {
   score(sample.play(template), sample.clinic.weights)

@@ -1,9 +1,10 @@
 // Spaces the old template for a clinic that has booking rules, which the old module doesn't know.
 
 import ./arranging
-import ./clinic { Clinic, Minute, Span, first_fit }
+import ./clinic { Clinic }
 import ./fit_error { FitError }
 import ./template { Slot, Template, has_no_template, with_fixed }
+import ./time_of_day { Minute, Span, first_fit }
 
 // A template with the same gap after every unfixed slot.
 pub data Uniform { gap: Minute, template: Template }

@@ -1,7 +1,8 @@
 // A day's template. Python and the search both propose slots, but only `Template.of` makes a
 // Template from them, so neither has to be trusted.
 
-import ./clinic { Clinic, Minute, Span }
+import ./clinic { Clinic }
+import ./time_of_day { Minute, Span }
 
 // `kind` is a position in the clinic's visit types.
 pub data Slot { kind: Size, start: Minute }

@@ -1,8 +1,9 @@
 import random
-import ./clinic { Span, VisitType }
+import ./clinic { VisitType }
 import ./fixtures {
   all_templates, draw_tiny_clinic, slots_at, small_clinic, spans, template_at, visits,
 }
+import ./time_of_day { Span }
 
 fn unsteady_clinic() -> Frozen<Clinic> {
   small_clinic([

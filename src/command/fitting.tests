@@ -1,9 +1,9 @@
 // Which days are booked, which are refused, and when the command gives up.
 import json
 import server/scenarios { CommandResult }
-import ../clinic { clock }
 import ../file_fixtures { with_current, with_visit_json, with_visit_types }
 import ../main { overrunning, run_on, run_on_one_day }
+import ../time_of_day { clock }
 
 test "slots that can't fit between the breaks exit with 1" with scenarios {
   breaks = `"breaks": [{"from": "9:35", "to": "10:25"}], "visit_types"`
