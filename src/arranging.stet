@@ -5,10 +5,10 @@
 
 part proofs/arranging
 
-import ./clinic { Clinic }
+import ./clinic { Clinic, Slot }
 import ./fit_error { FitError }
 import ./room { Group, are_kinds, groups_of }
-import ./template { Slot, Template, end_of, fixed_slots, has_no_template, keeps_rules, run_at }
+import ./template { Template, end_of, fixed_slots, has_no_template, keeps_rules, run_at }
 import ./time_of_day { Minute, Span, are_apart, covers, first_fit, fits_in, minutes_per_day }
 
 // Every order of a day this small is tried, however many dead ends that takes.

@@ -1,7 +1,6 @@
 // A clinic's day: its hours, the visits that it wants, and what it minds most.
 
 import json { Json }
-import ./template { Slot }
 import ./time_of_day { Length, Minute, Span, are_apart, covers, minutes_per_day, without }
 import ./visit_name { Name }
 
@@ -49,6 +48,9 @@ pub spec fn VisitType.allows_minute(self, minute: Int) -> Bool {
 
 // What a minute of each adds to a template's score.
 pub data Weights is Json { waiting: u32 = 1, idle: u32 = 1, overtime: u32 = 2 }
+
+// `kind` is a position in the clinic's visit types.
+pub data Slot { kind: Size, start: Minute }
 
 pub data Clinic {
   hours: Span,
@@ -135,4 +137,12 @@ pub fn Clinic.working_minutes(self) -> Int { @sessions().sum(span => span.end - 
 
 pub fn Clinic.booked_minutes(self) -> Int {
   @visit_types.sum(visit => visit.count * visit.slot_minutes)
+}
+
+pub fn Slot.length(self, clinic: Clinic) -> Int { clinic.visit_types[@kind].slot_minutes }
+
+pub fn Slot.end(self, clinic: Clinic) -> Int { @start + @length(clinic) }
+
+pub fn Slot.is_fixed(self, clinic: Clinic) -> Bool {
+  clinic.visit_types.get(@kind) is some(visit) and visit.fixed_starts.has(@start)
 }

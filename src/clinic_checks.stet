@@ -1,7 +1,7 @@
 // Refuses a clinic that makes no sense. Its current template is checked apart from this.
 
-import ./clinic { Clinic }
-import ./template { Slot, end_of, fixed_slots }
+import ./clinic { Clinic, Slot }
+import ./template { end_of, fixed_slots }
 import ./time_of_day { clock }
 import ./visit_name { as_seen }
 

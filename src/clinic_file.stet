@@ -2,10 +2,10 @@
 // check that what it says makes sense.
 
 import json { Json }
-import ./clinic { Clinic, Count, Mean, Percent, Spread, VisitType, Weights }
+import ./clinic { Clinic, Count, Mean, Percent, Slot, Spread, VisitType, Weights }
 import ./clinic_checks { InvalidClinic, check_clinic, mistake_in }
 import ./current_template { check_current_template, template_mistake }
-import ./template { Slot, keeps_rules }
+import ./template { keeps_rules }
 import ./time_of_day { Length, Minute, Span, clock }
 import ./visit_name { Name, as_seen }
 

@@ -1,8 +1,8 @@
 // Refuses a current template that breaks one of the clinic's rules, and says which.
 
-import ./clinic { Clinic }
+import ./clinic { Clinic, Slot }
 import ./clinic_checks { InvalidClinic, can_book, has_lengths_on_step, slot_problem }
-import ./template { Slot, first_past_run_limit, fixed_slots, keeps_rules }
+import ./template { first_past_run_limit, fixed_slots, keeps_rules }
 import ./time_of_day { clock }
 
 pub fn template_mistake(problem: Str) -> InvalidClinic {

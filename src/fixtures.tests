@@ -1,9 +1,9 @@
 // Small clinics and templates for the tests of other modules.
 import random
-import ./clinic { Clinic, Count, VisitType, Weights }
+import ./clinic { Clinic, Count, Slot, VisitType, Weights }
 import ./old_module { Totals }
 import ./sample { DayCount, DayNumbers, Sample }
-import ./template { Slot, Template }
+import ./template { Template }
 import ./time_of_day { Length, Minute, Span, first_fit }
 
 // Visits that always last just as long as their slots.

@@ -5,8 +5,8 @@
 // positions here count only the others.
 
 import random
-import ./clinic { Clinic }
-import ./template { Slot, Template, with_fixed }
+import ./clinic { Clinic, Slot }
+import ./template { Template, with_fixed }
 import ./time_of_day { Length, Minute, Span, first_fit, last_fit, minutes_per_day }
 
 // The slots at the positions from `first` to `last`, inclusive.

@@ -1,8 +1,7 @@
 // Calls the clinic's old Python module, legacy/telehealth.py. old_module.py answers the port.
 
 import glue
-import ./clinic { VisitType, Weights }
-import ./template { Slot }
+import ./clinic { Slot, VisitType, Weights }
 import ./time_of_day { Length, Minute, Span }
 
 // Seconds, added up over some days.

@@ -1,9 +1,9 @@
 // Words what the command prints.
 
 import unicode
-import ./clinic { Clinic }
+import ./clinic { Clinic, Slot }
 import ./sample { score }
-import ./template { Slot, Template }
+import ./template { Template }
 import ./time_of_day { Span }
 import ./trial { Trial }
 import ./visit_name { break_label, for_printing }

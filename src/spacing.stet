@@ -1,9 +1,9 @@
 // Spaces the old template for a clinic that has booking rules, which the old module doesn't know.
 
 import ./arranging
-import ./clinic { Clinic }
+import ./clinic { Clinic, Slot }
 import ./fit_error { FitError }
-import ./template { Slot, Template, has_no_template, with_fixed }
+import ./template { Template, has_no_template, with_fixed }
 import ./time_of_day { Minute, Span, first_fit }
 
 // A template with the same gap after every unfixed slot.

@@ -1,11 +1,8 @@
 // A day's template. Python and the search both propose slots, but only `Template.of` makes a
 // Template from them, so neither has to be trusted.
 
-import ./clinic { Clinic }
+import ./clinic { Clinic, Slot }
 import ./time_of_day { Minute, Span }
-
-// `kind` is a position in the clinic's visit types.
-pub data Slot { kind: Size, start: Minute }
 
 pub type Template { pub readonly clinic: Frozen<Clinic>, pub readonly slots: List<Slot> }
   claim keeps_rules(@clinic, @slots)
@@ -77,14 +74,6 @@ pub spec fn run_at(clinic: Clinic, slots: [Slot], at: Int) -> Int {
   } else {
     1
   }
-}
-
-pub fn Slot.length(self, clinic: Clinic) -> Int { clinic.visit_types[@kind].slot_minutes }
-
-pub fn Slot.end(self, clinic: Clinic) -> Int { @start + @length(clinic) }
-
-pub fn Slot.is_fixed(self, clinic: Clinic) -> Bool {
-  clinic.visit_types.get(@kind) is some(visit) and visit.fixed_starts.has(@start)
 }
 
 // Returns the slots that every template has, in order.
