@@ -24,12 +24,6 @@ pub data VisitType {
   most_in_a_row: RunLimit? = none,
 }
 
-VisitType is Json {
-  skip windows
-  skip fixed_starts
-  skip most_in_a_row
-}
-
 // Returns whether its windows have every minute of a slot that starts at this time.
 pub fn VisitType.allows_start(self, start: Minute) -> Bool {
   claim result == every minute in start..start + @slot_minutes { @allows_minute(minute) }
