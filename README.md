@@ -1,22 +1,24 @@
 # Spacing Video Appointments
 
-Shapes a telehealth clinic's daily appointment template against invented days.
+Video visits often run long, which leaves callers on hold and clinicians finishing late. This
+command looks for a better way to lay out a telehealth clinic's day. You describe your hours, your
+breaks and the visits that you book. It suggests a daily template, which is a start time for each
+visit, and shows how much waiting, idle time and overtime to expect from it.
 
-The clinic's old Python module, legacy/telehealth.py, plays a template through a day and picks the
-best uniform gap between slots. This command keeps that day player, starts from the old module's
-template, and searches for a better one by shifting and reordering whole blocks of slots. Then it
-plays both templates through the same fresh days, and prints the new one if it gains at least 1
-point a day, or else the old one. A clinic can give
-[the template that it uses today](#the-current-template), and then that's the old one.
+It compares two templates. The **old** one is [the one that you use today](#the-current-template),
+or an evenly spaced one if you don't give yours. The command invents some sample days, and searches
+on them for a **new** one by shifting and reordering the visits. Then it tests both on other
+invented days, and only tells you to change if the new one gains enough there.
 
 ## Running it
-Building needs Python 3.11 or later and a C compiler. The program needs the folder main.foreign,
-which is built beside it.
+To build the command, you need Stet, Python 3.11 or later and a C compiler. Run these two lines in
+the project's folder to build it and try it on an example clinic.
 
     stet build
     tmp/main examples/clinic.json
 
-After about eight seconds, that prints:
+The second line has taken between 8 and 20 seconds, depending on the machine and how busy it is. It
+prints this report:
 
     Use the new template. It scored better on 5,000 test days that the search never saw.
 
@@ -52,12 +54,17 @@ After about eight seconds, that prints:
     Score = 1 x waiting + 1 x idle + 2 x overtime. Lower is better.
 
 - **Waiting** is the time on hold, added up over all of a day's callers.
-- **Idle** is working time with no call, from opening until the last slot starts.
+- **Idle** is working time with no call, from opening until the last slot starts, so finishing
+  early is rewarded.
 - **Overtime** is time on a call during a break or after closing.
+- **Score** adds up those three, in points, with weights that you can choose.
 
 The new template is recommended when its score, averaged over the test days and before rounding, is
 at least 1 point lower. Otherwise the report says "Keep the old template", prints that one, and says
 whether the new one "gained less than 1 point a day" or "scored no better".
+
+To try your own clinic, copy the example, edit it as [described below](#the-clinics-file), and give
+the command that file. You can add any of these options.
 
 | Option | Default | |
 |-|-|-|
@@ -67,14 +74,19 @@ whether the new one "gained less than 1 point a day" or "scored no better".
 | `--seed N` | 1 | Chooses the days. The same seed gives the same answer. |
 
 The time taken grows with slots x search days x tries. All days are kept in memory, at about 100
-bytes for each day and 40 more for each of its visits. The numbers of days have no limit, so millions
-of them can use up the machine's memory.
+bytes for each day and 40 more for each of its visits. The numbers of days have no limit, so
+millions of them can use up the machine's memory.
 
-It exits with 0 whichever template wins, 1 if the clinic's file is wrong or its slots can't be
-fitted to its breaks and booking rules, 2 for a wrong option, a file that can't be read or a report
-that can't be written, and 3 if the Python module raises an error or returns a template that breaks
-a rule. If Python's process is killed, as it may be when memory runs out, the command prints no
-report and exits with 101.
+The clinic's old Python module, legacy/telehealth.py, invents the days and plays each template
+through them.
+
+The command exits with 0 whichever template wins, 1 if the clinic's file is wrong or its slots
+can't be fitted to its breaks and booking rules, 2 for a wrong option, a file that can't be read or
+a report that can't be written, and 3 if the Python module raises an error or returns a template
+that breaks a rule. If Python's process is killed, as it may be when memory runs out, the command
+prints no report and exits with 101.
+
+If you move the program, take along the folder main.foreign, which is built beside it.
 
 ## The clinic's file
 Start from [examples/clinic.json](examples/clinic.json).
@@ -154,59 +166,74 @@ The list is never mended. These exit with 1, and say what's wrong:
   that's too long
 
 ## What's proved
-The proofs start once your file and options have been decoded, and end before the answer is turned
-into lines of text. So the printed figures, the messages and the exit codes are only tested. The
-proofs cover what Python is asked and what's done with its answers, but not the answers themselves.
-Nor do they say that a run succeeds.
+Stet's prover has shown that these statements hold for every clinic. The proofs start once your file
+and options have been read, and end before the timetable and figures are turned into text. They
+cover what the Python module is asked and what's done with its answers, but not whether those
+answers are right. Nor do they promise that a run ends with a report.
 
-- A template has exactly the requested number of each visit type. No slot takes a minute of a
-  break or of closed time, no minute is booked twice, and every booking rule is kept. These rules
-  are checked at run time, on every template that you, Python or the search proposes. It's proved
-  that the check can't be skipped, and passes just the templates that keep them.
-- If you have booking rules, no template is scored or printed until it has passed that check.
-  Noticing that you have any is only tested, but a printed template has passed either way.
-- You're only told "no template keeps the booking rules" if none would pass that check, in any order
-  and at any times, however large the day. Without booking rules, the refusal is "no order of the
-  slots fits between the breaks", and that one is only tested.
-- The command searches and compares at most once, so it can't try again until the new template
-  wins. It uses your hours, breaks, step, visit types, booking rules and weights, and just the seed,
-  numbers of days and tries that the options give.
-- Your current template is the old template. None of its slots is moved, added or dropped, each has
-  the type that you named, and no gaps are tried on it. Which spellings count as the same name is
-  only tested.
-- A current template that breaks a rule is refused. One that keeps them all passes the check, but
-  finding a type for each name and putting the entries in order first are only tested.
-- The command never gives up on fitting the slots if you've given a current template.
-- Python is given your visit types, and when it chooses the gap, your step and weights. The working
-  time that it's given is exactly the open minutes that no break covers.
-- The search starts from the old template, and returns one that scored at least as well on the
-  search days as any that it played, including the old one.
-- Both templates are compared on the same test days. Python is asked for each day by the seed and a
-  number. No test day has the number of a search day, and none is invented until the search has
-  finished. That different numbers give different days is only tested.
-- The report says to use the new template, and has its timetable, if its weighted score, averaged
-  over the test days, is at least 1 point lower. Otherwise it says to keep the old one, and has that
-  timetable. Which reason it gives for that is only tested.
-- The timetable's entries are in order of time. Every slot and every break has one, with the right
-  times and name, and nothing else does. How a name's characters print is only tested.
+**Your day is respected.**
+- The template that you're given has exactly the number of each visit type that you asked for. No
+  slot takes a minute of a break or of closed time, no minute is booked twice, and every booking
+  rule is kept. The command checks this on every run. It's proved that the check can't be skipped,
+  and that it passes just the templates that keep these rules.
+- Once the command has noticed that you have booking rules, it doesn't even score a template that
+  hasn't passed that check.
+- You're only told "no template keeps the booking rules" if there really is none, in any order and
+  at any times, however large the day.
+- The timetable lists every slot and every break, and nothing else, in order of time and with the
+  right times and visit types.
+
+**Your current template is taken as it is.**
+- It's the old template. None of its slots is moved, added or dropped, and each has the visit type
+  whose name matches the one that you wrote.
+- It's refused if it breaks a rule. Once its entries have been matched to visit types and put in
+  order, it's accepted if it keeps them all.
+- If you give one, the command never gives up on fitting your slots into the day.
+
+**The comparison is fair.**
+- It uses your hours, breaks, step, visit types, booking rules and weights, and just the seed, days
+  and tries that the options give. The Python module is told that your working time is exactly the
+  open minutes that no break covers.
+- The search starts from the old template. On the search days, the new one scored at least as well
+  as every other that the search played, including the old one.
+- Both templates face the same test days. Days are numbered, no test day has a search day's number,
+  and none is invented until the search is over.
+- The command searches and compares at most once, so it can't keep trying until the new one wins.
+- You're told to use the new template, and shown it, if it scores at least 1 point a day lower on
+  the test days. Otherwise you're told to keep the old one, and shown that.
 
 ## What's only tested
-- Inventing days: lengths are log-normal and independent, with the mean, spread and no-shows that
-  were asked for, and no two of a default run's 5,400 days are alike when visits vary widely.
-- The day player, which is compared with a minute-by-minute model, and that it plays every day once.
-- The old template's gap and the report's figures. test/figures.py works them out again for six
-  full-sized runs, including the one above, one with booking rules and two with a current template,
-  with a model that shares only the invented days. On tiny days with rules, every gap's template is
-  compared with a model too.
-- Decoding the clinic's file and the options, their defaults, the refusals and exit codes, and the
-  rest of the report's words.
-- That the search shifts blocks of every size both ways by the clinic's step, and reorders them, and
-  that a block with room to move disturbs no other slot.
-- That a day which can be booked is booked, and that the search finds good templates. On small
-  days, both are compared with trying every possibility. Booking is also tested on 100 large days
-  with no minute to spare, but it may still give up on such a day.
-- That the same holds with booking rules, on tiny days and, for booking, on 100 days of 45 visits,
-  and that the search reaches far windows and passes fixed slots.
-- That a `most_in_a_row` or a window that rules out no start or order leaves the new template as it
-  is without that rule, given the same old template.
-- That the command doesn't give up on a day with at most 30 visits and four types.
+These have been tried on many examples, but aren't proved for every clinic.
+
+**Reading what you wrote**
+- Your file and options are read correctly, with the defaults above, and mistakes are refused.
+- The command notices whether you have booking rules.
+- The right spellings count as one name, and your current template's entries are matched to their
+  visit types and put in order.
+
+**Inventing and playing the days**
+- Visits have the average, spread and no-shows that you gave. Their lengths don't depend on each
+  other, and are log-normal, so most are a little short and a few are very long.
+- Days with different numbers really differ. When visits vary widely, no two of a default run's
+  5,400 days are alike.
+- Each day is played once, and its waiting, idle time and overtime match a minute-by-minute count.
+
+**Fitting and searching**
+- A day that can be booked is booked. Small days, with and without booking rules, are compared with
+  trying every possibility. Another 200 large, tight days are booked too, though the command may
+  give up on days like those.
+- The command doesn't give up on a day with at most 30 visits and four types.
+- If you have no booking rules, you're only told "no order of the slots fits between the breaks"
+  when that's true.
+- An evenly spaced old template has the best gap.
+- The search shifts blocks of any size both ways, reorders them, passes fixed slots and reaches
+  distant windows. A block with room to move disturbs no other slot.
+- The search finds good templates. On the small days that were tried, it found the best of all.
+- A `most_in_a_row` or a window that rules out no start or order leaves the new template as it is
+  without that rule, given the same old template.
+
+**The report**
+- The printed figures are right. A separate model works them out again for six full-sized runs,
+  including the one above, one with booking rules and two with a current template.
+- The report gives the right reason for keeping the old template, and names print as described.
+- The other messages and the exit codes are as described.
